@@ -1,0 +1,101 @@
+// Rays and the blocks that may stand in their way. All of it is exact arithmetic on whole numbers,
+// so a ray that grazes an edge gets the same answer wherever it's asked about.
+//
+// On the plan, x runs to the right and y toward the top. z is the height above the ground.
+part proofs/geometry
+
+// Lengths are counted in thousandths of the planner's unit.
+pub const max_length = 1_000_000_000
+
+// The length of a Direction, which sets how finely it can point.
+pub const direction_scale = 1_000_000
+
+pub type Coordinate = Int where -max_length <= it <= max_length
+pub type Height = Int where 0 <= it <= max_length
+pub type Component = Int where -direction_scale <= it <= direction_scale
+pub type Rise = Int where 1 <= it <= direction_scale
+
+pub data Point { x: Coordinate, y: Coordinate, z: Height }
+
+// It always points above the horizon.
+pub data Direction { x: Component, y: Component, z: Rise }
+
+pub data Ray { start: Point, toward: Direction }
+
+pub data Span { low: Coordinate, high: Coordinate } where low <= high
+
+pub data Footprint { x: Span, y: Span }
+
+// A solid that fills its footprint from the ground up.
+pub data Block { footprint: Footprint, height: Height }
+
+// How far along a ray a point is, as a multiple of its direction.
+pub spec data Fraction { top: Int, bottom: Int }
+
+// A block's walls are part of it, so that no light leaks between two blocks that touch. Its roof
+// isn't, and nor is the ray's own start, which usually lies in a wall.
+pub spec fn is_inside_at(ray: Ray, along: Fraction, footprint: Footprint, height: Int) -> Bool {
+  x = ray.start.x * along.bottom + ray.toward.x * along.top
+  y = ray.start.y * along.bottom + ray.toward.y * along.top
+  z = ray.start.z * along.bottom + ray.toward.z * along.top
+  along.top > 0
+    and along.bottom > 0
+    and footprint.x.low * along.bottom <= x <= footprint.x.high * along.bottom
+    and footprint.y.low * along.bottom <= y <= footprint.y.high * along.bottom
+    and z < height * along.bottom
+}
+
+pub spec fn passes_through(ray: Ray, footprint: Footprint, height: Int) -> Bool {
+  opaque
+  any along: Fraction { is_inside_at(ray, along, footprint, height) }
+}
+
+// A span as a ray meets it: the ray is within it from `near / speed` to `far / speed` along.
+data Approach { near: Int, far: Int, speed: Int }
+
+fn approach(start: Coordinate, step: Component, span: Span) -> Approach {
+  if step >= 0 {
+    Approach { near: span.low - start, far: span.high - start, speed: step }
+  } else {
+    Approach { near: start - span.high, far: start - span.low, speed: -step }
+  }
+}
+
+fn Approach.is_ever_within(self) -> Bool {
+  if @speed == 0 { @near <= 0 <= @far } else { @far > 0 }
+}
+
+fn Approach.enters_before_leaving(self, other: Approach) -> Bool {
+  @near * other.speed <= other.far * @speed
+}
+
+// How far the ray has climbed by the time that it enters the span, rounded down.
+fn Approach.climb(self, rise: Rise) -> Int {
+  if @near <= 0 { 0 } else { @near * rise / @speed }
+}
+
+pub fn Ray.crosses(self, footprint: Footprint) -> Bool {
+  x = approach(@start.x, @toward.x, footprint.x)
+  y = approach(@start.y, @toward.y, footprint.y)
+  x.is_ever_within()
+    and y.is_ever_within()
+    and x.enters_before_leaving(y)
+    and y.enters_before_leaving(x)
+}
+
+// The tallest that a block on this footprint can be and still let the ray pass, or none if the ray
+// misses the footprint.
+pub fn Ray.clearance(self, footprint: Footprint) -> Int? {
+  if not @crosses(footprint) { return none }
+  x = approach(@start.x, @toward.x, footprint.x)
+  y = approach(@start.y, @toward.y, footprint.y)
+  @start.z + max(x.climb(@toward.z), y.climb(@toward.z))
+}
+
+pub fn Block.stops(self, ray: Ray) -> Bool {
+  // A block stops a ray exactly when some point of the ray is inside it.
+  claim result == passes_through(ray, @footprint, @height)
+
+  proof clearance_is_exact(ray, @footprint, @height)
+  ray.clearance(@footprint) is some(clearance) and @height > clearance
+}
