@@ -1,0 +1,36 @@
+// Small sites for tests, in which a cell is 10 wide and a story is 10 high.
+import time { Date }
+import ./geometry { Block, Direction, Footprint, Point, Span }
+import ./site { Lot, Site, Stories, Window }
+import ./sun { Sample }
+
+pub fn sample(x: Int, y: Int, z: Int) -> Sample {
+  Sample { date: Date { year: 2027, month: 3, day: 20 }, toward: Direction { x, y, z } }
+}
+
+pub fn window(x: Int, y: Int, z: Int, required: Size) -> Window {
+  Window { name: "at {x}, {y}, {z}", position: Point { x, y, z }, facing: none, required }
+}
+
+// A building that's 10 wide and 10 deep, from its bottom left corner.
+pub fn house(x: Int, y: Int, height: Int) -> Block {
+  Block {
+    footprint: Footprint { x: Span { low: x, high: x + 10 }, y: Span { low: y, high: y + 10 } },
+    height,
+  }
+}
+
+pub fn lot(columns: Size, max_stories: [Stories]) -> Lot {
+  Lot { cell_size: 10, story_height: 10, columns, max_stories }
+}
+
+// A row of three cells of up to 5 stories, with a window north of the middle one. One ray crosses
+// each cell. From left to right, they leave room for 1, 4 and 2 stories.
+pub fn three_cells(required: Size) -> Site {
+  Site {
+    lot: lot(3, [5, 5, 5]),
+    buildings: [],
+    windows: [window(15, 30, 0, required)],
+    samples: [sample(-1, -2, 1), sample(0, -1, 2), sample(1, -2, 2)],
+  }
+}

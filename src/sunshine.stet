@@ -1,0 +1,110 @@
+// Measures each window's sunshine, and decides whether a design leaves enough. This knows nothing
+// of how designs are found, so a mistake in the search can't hide a dark window.
+import parallel
+import ./geometry { Block, Ray, passes_through }
+import ./site { Lot, Site, Stories, Window }
+import ./sun { Sample }
+
+// The samples at which a window is sunny, without the new building and with it.
+pub data Sunshine { before: List<Sample>, after: List<Sample> }
+
+// A design that keeps the rules, with the sunshine at each window. Only `verify` can make one.
+pub type Verified { pub readonly stories: List<Stories>, pub readonly sunshine: List<Sunshine> }
+
+pub spec fn is_sunny(window: Window, sample: Sample, blocks: [Block]) -> Bool {
+  opaque
+  sun = sample.toward
+  is_behind_wall = window.facing is some(facing) and facing.x * sun.x + facing.y * sun.y <= 0
+  not is_behind_wall and every block in blocks {
+    not passes_through(Ray { start: window.position, toward: sun }, block.footprint, block.height)
+  }
+}
+
+pub spec fn sun_before(site: Site, window: Window) -> [Sample] {
+  site.samples.filter(sample => is_sunny(window, sample, site.buildings))
+}
+
+pub spec fn sun_after(site: Site, window: Window, new_building: [Block]) -> [Sample] {
+  sun_before(site, window).filter(sample => is_sunny(window, sample, new_building))
+}
+
+// A window keeps its required count, and one that's already below that count loses none.
+pub spec fn is_protected(site: Site, window: Window, new_building: [Block]) -> Bool {
+  before = sun_before(site, window).size
+  after = sun_after(site, window, new_building).size
+  if before >= window.required { after >= window.required } else { after == before }
+}
+
+pub spec fn is_within_limits(lot: Lot, stories: [Stories]) -> Bool {
+  stories.size == lot.max_stories.size
+    and every cell in 0..stories.size { stories[cell] <= lot.max_stories[cell] }
+}
+
+fn sees_sun(window: Window, sample: Sample, blocks: [Block]) -> Bool {
+  claim result == is_sunny(window, sample, blocks)
+
+  ray = window.ray(sample)
+  if window.facing is some(facing) and facing.x * ray.toward.x + facing.y * ray.toward.y <= 0 {
+    return false
+  }
+
+  not blocks.any(block => block.stops(ray))
+}
+
+pub fn sunny_samples(window: Window, samples: [Sample], blocks: [Block]) -> List<Sample> {
+  claim result == samples.filter(sample => is_sunny(window, sample, blocks))
+
+  samples.filter(sample => sees_sun(window, sample, blocks))
+}
+
+// How many sunny samples a window that has this many today may lose.
+pub fn spare_samples(window: Window, sunny: Size) -> Size { max(sunny - window.required, 0) }
+
+fn measure(site: Site, window: Window, new_building: [Block]) -> Sunshine {
+  claim result.before == sun_before(site, window)
+  claim result.after == sun_after(site, window, new_building)
+
+  before = sunny_samples(window, site.samples, site.buildings)
+  after = sunny_samples(window, before, new_building)
+  Sunshine { before, after }
+}
+
+pub fn verify(site: Site, stories: [Stories]) -> Verified? {
+  // A design is accepted exactly when it's within the limits and protects every window.
+  claim (result is not none)
+    == (is_within_limits(site.lot, stories)
+      and every window in site.windows { is_protected(site, window, site.lot.blocks(stories)) })
+
+  // The sunshine that's reported is what the design leaves.
+  claim if result is some(design) {
+    design.stories == stories
+      and design.sunshine.size == site.windows.size
+      and every index, window in site.windows {
+        design.sunshine[index].before == sun_before(site, window)
+          and design.sunshine[index].after == sun_after(site, window, site.lot.blocks(stories))
+      }
+  }
+
+  // Nobody who has some sun, and is owed some, is left in the dark.
+  claim if result is some(design) {
+    every index, window in site.windows {
+      if window.required > 0 and design.sunshine[index].before.size > 0 {
+        design.sunshine[index].after.size > 0
+      }
+    }
+  }
+
+  if stories.size != site.lot.max_stories.size { return none }
+  for cell, count in stories {
+    if count > site.lot.max_stories[cell] { return none }
+  }
+
+  new_building = site.lot.blocks(stories)
+  sunshine = parallel.map(site.windows, window => measure(site, window, new_building))
+  for index, window in site.windows {
+    Sunshine { before, after } = sunshine[index]
+    if before.size - after.size > spare_samples(window, before.size) { return none }
+  }
+
+  Verified { stories, sunshine }
+}

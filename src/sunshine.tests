@@ -1,0 +1,41 @@
+import ./sample_sites { house, lot, sample, three_cells, window }
+import ./sun { Facing }
+
+// The first window's sunny samples before and after, or none if the design is refused.
+fn counts(site: Site, stories: [Stories]) -> (Int, Int)? {
+  design = try verify(site, stories)
+  (design.sunshine[0].before.size, design.sunshine[0].after.size)
+}
+
+test "a window may lose sun down to its required count, and no further" {
+  expect counts(three_cells(2), [1, 4, 2]) == (3, 3)
+  expect counts(three_cells(2), [5, 4, 2]) == (3, 2)
+  expect counts(three_cells(2), [2, 4, 3]) is none
+  expect counts(three_cells(0), [5, 5, 5]) == (3, 0)
+}
+
+test "a window that's already below its count loses none" {
+  shaded = Site { ..three_cells(3), buildings: [house(-10, -10, 100)] }
+  expect counts(shaded, [5, 4, 2]) == (2, 2)
+  expect counts(shaded, [5, 5, 2]) is none
+}
+
+test "a design has to fit the lot" {
+  expect counts(three_cells(0), [5, 6, 5]) is none
+  expect counts(three_cells(0), [5, 5]) is none
+}
+
+test "the sun has to be in front of a window's wall" {
+  east = Window { ..window(15, 30, 0, 0), facing: Facing(90.0) }
+  expect sunny_samples(east, three_cells(0).samples, []) == [sample(1, -2, 2)]
+}
+
+test "no light leaks along the seam between two cells" {
+  on_seam = Site { ..three_cells(0), windows: [window(10, 30, 0, 0)], samples: [sample(0, -1, 1)] }
+  expect counts(on_seam, [5, 5, 5]) == (1, 0)
+}
+
+test "the lot's first row is at the top of the plan" {
+  expect lot(2, [9, 9, 9, 9]).blocks([1, 2, 3, 0])
+    == [house(0, 10, 10), house(10, 10, 20), house(0, 0, 30), house(10, 0, 0)]
+}
