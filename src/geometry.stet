@@ -4,8 +4,9 @@
 // On the plan, x runs to the right and y toward the top. z is the height above the ground.
 part proofs/geometry
 
-// Lengths are counted in thousandths of the planner's unit.
-pub const max_length = 1_000_000_000
+// Lengths are counted in steps, which are thousandths of the planner's unit.
+pub const steps_per_unit = 1000
+pub const max_length = 1_000_000 * steps_per_unit
 
 // The length of a Direction, which sets how finely it can point.
 pub const direction_scale = 1_000_000
@@ -28,6 +29,20 @@ pub data Footprint { x: Span, y: Span }
 
 // A solid that fills its footprint from the ground up.
 pub data Block { footprint: Footprint, height: Height }
+
+// Footprints that only touch don't overlap.
+pub fn Footprint.overlaps(self, other: Footprint) -> Bool {
+  @x.low < other.x.high
+    and other.x.low < @x.high
+    and @y.low < other.y.high
+    and other.y.low < @y.high
+}
+
+// A point on a wall or on the roof isn't enclosed.
+pub fn Block.encloses(self, point: Point) -> Bool {
+  Footprint { x, y } = @footprint
+  x.low < point.x < x.high and y.low < point.y < y.high and point.z < @height
+}
 
 // How far along a ray a point is, as a multiple of its direction.
 pub spec data Fraction { top: Int, bottom: Int }

@@ -4,8 +4,10 @@ import ./geometry { Block, Direction, Footprint, Point, Span }
 import ./site { Lot, Site, Stories, Window }
 import ./sun { Sample }
 
+const equinox = Date { year: 2027, month: 3, day: 20 }
+
 pub fn sample(x: Int, y: Int, z: Int) -> Sample {
-  Sample { date: Date { year: 2027, month: 3, day: 20 }, toward: Direction { x, y, z } }
+  Sample { date: equinox, toward: Direction { x, y, z } }
 }
 
 pub fn window(x: Int, y: Int, z: Int, required: Size) -> Window {
@@ -28,9 +30,12 @@ pub fn lot(columns: Size, max_stories: [Stories]) -> Lot {
 // each cell. From left to right, they leave room for 1, 4 and 2 stories.
 pub fn three_cells(required: Size) -> Site {
   Site {
+    unit: :m,
     lot: lot(3, [5, 5, 5]),
     buildings: [],
     windows: [window(15, 30, 0, required)],
+    dates: [equinox],
+    sample_minutes: 45,
     samples: [sample(-1, -2, 1), sample(0, -1, 2), sample(1, -2, 2)],
   }
 }

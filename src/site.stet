@@ -1,7 +1,10 @@
 // The lot and its neighbors.
+import time { Date }
 import ./geometry { Block, Footprint, Point, Ray, Span, max_length }
-import ./sun { Facing, Sample }
+import ./sun { Facing, Sample, SampleMinutes }
 
+pub type Unit = m | ft
+pub type SampleCount = Int where it >= 0, "can't be negative"
 pub type Stories = Int where 0 <= it <= max_length
 pub type Length = Int where 1 <= it <= max_length
 
@@ -14,10 +17,18 @@ pub data Window {
   name: Text,
   position: Point,
   facing: Facing?,  // A skylight has none.
-  required: Size,
+  required: SampleCount,
 }
 
-pub data Site { lot: Lot, buildings: List<Block>, windows: List<Window>, samples: List<Sample> }
+pub data Site {
+  unit: Unit,
+  lot: Lot,
+  buildings: List<Block>,
+  windows: List<Window>,
+  dates: List<Date>,
+  sample_minutes: SampleMinutes,
+  samples: List<Sample>,
+}
 
 pub fn Lot.rows(self) -> Int { @max_stories.size / @columns }
 

@@ -54,7 +54,7 @@ proof fn entered_earlier(side: Approach, other: Approach, along: Fraction, rise:
 }
 
 // The point that's inside is where the ray enters the later of the two spans. If it starts within
-// both, it's so close to the start that the ray has moved less than one unit.
+// both, it's so close to the start that the ray has moved less than one step.
 proof fn entry_is_inside(ray: Ray, footprint: Footprint, height: Height) {
   require is_too_tall(ray, footprint, height)
   claim passes_through(ray, footprint, height)

@@ -1,0 +1,145 @@
+// Reads the planner's JSON file, and refuses the mistakes that would quietly leave a home
+// unprotected.
+import json { Json }
+import time { Date }
+import ./geometry { Block, Footprint, Point, Span, max_length, steps_per_unit }
+import ./site { Lot, SampleCount, Site, Stories, Unit, Window }
+import ./sun { Bearing, Facing, Hours, Latitude, SampleMinutes, Sky }
+
+pub data InvalidSite { reason: Text }
+
+type Offset = F64 where -1e6 <= it <= 1e6, "must be from -1,000,000 to 1,000,000"
+type Elevation = F64 where 0.0 <= it <= 1e6, "must be from 0 to 1,000,000"
+type Extent = F64 where 0.001 <= it <= 1e6, "must be from 0.001 to 1,000,000"
+type Interval = (Offset, Offset) where it.0 < it.1, "must have the lower number first"
+type Name = Text where not it.is_blank(), "can't be blank"
+type Dates = List<Date> where not it.is_empty(), "must have at least one date"
+type Grid = List<List<Stories>> where is_rectangle(it), "must be rows of cells, all of one length"
+
+data SiteFile {
+  unit: Unit = :m,
+  latitude: Latitude,
+  grid_bearing: Bearing = 0.0,
+  dates: Dates,
+  hours: Hours?,
+  sample_minutes: SampleMinutes = 15,
+  required_samples: SampleCount?,
+  lot: LotEntry,
+  buildings: List<BuildingEntry> = [],
+  windows: List<WindowEntry>,
+}
+
+SiteFile is Json
+
+data LotEntry { cell_size: Extent, story_height: Extent, max_stories: Grid }
+data BuildingEntry { name: Name, x: Interval, y: Interval, height: Extent }
+
+data WindowEntry {
+  name: Name,
+  x: Offset,
+  y: Offset,
+  z: Elevation,
+  facing: Bearing?,
+  required_samples: SampleCount?,
+}
+
+pub fn parse(source: [u8]) -> Site {
+  file = json.decode_strict<SiteFile>(source) catch e { fail InvalidSite { reason: "{e}" } }
+  if first_repeat(file.dates) is some(date) {
+    fail InvalidSite { reason: "the date {date} is listed twice" }
+  }
+
+  if first_repeat(file.windows.map(window => window.name)) is some(name) {
+    fail InvalidSite { reason: "two windows are named \"{name}\"" }
+  }
+
+  sky = Sky {
+    latitude: file.latitude,
+    grid_bearing: file.grid_bearing,
+    dates: file.dates,
+    sample_minutes: file.sample_minutes,
+    hours: file.hours,
+  }
+
+  lot = read_lot(file.lot)
+  buildings = file.buildings.map(entry => read_building(entry, lot))
+  windows = file.windows.map(entry => read_window(entry, file))
+  Site {
+    unit: file.unit,
+    lot,
+    buildings,
+    windows,
+    dates: sky.dates,
+    sample_minutes: sky.sample_minutes,
+    samples: sky.samples(),
+  }
+}
+
+fn read_lot(entry: LotEntry) -> Lot {
+  lot = Lot {
+    cell_size: steps(entry.cell_size),
+    story_height: steps(entry.story_height),
+    columns: entry.max_stories[0].size,
+    max_stories: entry.max_stories.flat_map(row => row),
+  }
+
+  is_too_wide = max(lot.rows(), lot.columns) > max_length / lot.cell_size
+  if is_too_wide or lot.max_stories.any(stories => stories * lot.story_height > max_length) {
+    fail InvalidSite { reason: "the lot must be at most 1,000,000 wide, deep and high" }
+  }
+
+  lot
+}
+
+// If a building that's to be torn down counted as existing, its shadow would excuse the new one's.
+fn read_building(entry: BuildingEntry, lot: Lot) -> Block {
+  block = entry.block()
+  for cell, stories in lot.max_stories {
+    if stories > 0 and block.footprint.overlaps(lot.footprint(cell)) {
+      place = "row {cell / lot.columns + 1}, column {cell % lot.columns + 1} of the lot"
+      advice = "Give that cell 0 stories if the building stays, or leave the building out"
+      fail InvalidSite { reason: "the building \"{entry.name}\" stands on {place}. {advice}" }
+    }
+  }
+
+  block
+}
+
+// A window inside a building would have no sun, and so none to protect.
+fn read_window(entry: WindowEntry, file: SiteFile) -> Window {
+  subject = "the window \"{entry.name}\""
+  position = Point { x: steps(entry.x), y: steps(entry.y), z: steps(entry.z) }
+  if file.buildings.first_where(building => building.block().encloses(position)) is some(around) {
+    fail InvalidSite { reason: "{subject} is inside \"{around.name}\". Put it on the wall" }
+  }
+
+  required = entry.required_samples
+    else file.required_samples
+    else fail InvalidSite { reason: "{subject} needs \"required_samples\", its own or the site's" }
+
+  Window { name: entry.name, position, facing: entry.facing.map(Facing.new), required }
+}
+
+fn BuildingEntry.block(self) -> Block {
+  Block { footprint: Footprint { x: span(@x), y: span(@y) }, height: steps(@height) }
+}
+
+fn span(interval: Interval) -> Span { Span { low: steps(interval.0), high: steps(interval.1) } }
+
+fn steps(length: Offset) -> Int {
+  (length * F64(steps_per_unit)).round().to_int() else panic("an Offset is finite")
+}
+
+fn is_rectangle(rows: [List<Stories>]) -> Bool {
+  not rows.is_empty() and rows.all(row => not row.is_empty() and row.size == rows[0].size)
+}
+
+fn first_repeat<T: Key + Copy>(items: [T]) -> T? {
+  var seen = Set<T>()
+  for item in items {
+    if seen.has(item) { return item }
+    seen.add(item)
+  }
+
+  none
+}

@@ -1,0 +1,99 @@
+const valid = [
+  `{"latitude": 40, "dates": ["2027-03-20"], "hours": {"from": "09:00", "to": "15:00"},`,
+  `"required_samples": 8,`,
+  `"lot": {"cell_size": 5, "story_height": 3.2, "max_stories": [[4, 0], [6, 7]]},`,
+  `"buildings": [{"name": "Flats", "x": [0, 10], "y": [20, 30], "height": 9}],`,
+  `"windows": [{"name": "A", "x": 5, "y": 20, "z": 1.5, "facing": 180},`,
+  `{"name": "B", "x": 5, "y": 25, "z": 9, "required_samples": 2}]}`,
+].join("\n")
+
+// Why the file is refused after this edit.
+fn refusal(before: Str, after: Str) -> Text {
+  require valid.contains(before)
+
+  _ = parse(valid.replace(before, after)) catch e { return e.reason }
+  "accepted"
+}
+
+test "a site is read in thousandths of its unit" {
+  site = parse(valid)
+  expect site.lot
+    == Lot { cell_size: 5000, story_height: 3200, columns: 2, max_stories: [4, 0, 6, 7] }
+  flats = Footprint { x: Span { low: 0, high: 10_000 }, y: Span { low: 20_000, high: 30_000 } }
+  expect site.buildings == [Block { footprint: flats, height: 9000 }]
+  expect site.windows == [
+    Window {
+      name: "A",
+      position: Point { x: 5000, y: 20_000, z: 1500 },
+      facing: Facing(180.0),
+      required: 8,
+    },
+    Window {
+      name: "B",
+      position: Point { x: 5000, y: 25_000, z: 9000 },
+      facing: none,
+      required: 2,
+    },
+  ]
+  expect site.samples.size == 24
+}
+
+test "the grid's bearing turns the sun" {
+  expect parse(valid).samples.all(sample => sample.toward.y < 0)
+  turned = parse(valid.replace(`"latitude"`, `"grid_bearing": 180, "latitude"`))
+  expect turned.samples.all(sample => sample.toward.y > 0)
+}
+
+test "a value that's out of range is refused by name" {
+  expect refusal(`"latitude": 40`, `"latitude": 91`) == `"latitude": must be from -90 to 90 degrees`
+  expect refusal(`"z": 1.5`, `"z": -1`) == `"windows[0].z": must be from 0 to 1,000,000`
+  expect refusal(`: 8,`, `: -1,`) == `"required_samples": can't be negative`
+  expect refusal(`3.2`, `0`) == `"lot.story_height": must be from 0.001 to 1,000,000`
+  expect refusal(`[0, 10]`, `[10, 0]`) == `"buildings[0].x": must have the lower number first`
+  expect refusal(`15:00`, `08:00`) == `"hours": must start before they end`
+  expect refusal(`["2027-03-20"]`, `[]`) == `"dates": must have at least one date`
+}
+
+test "the lot has to be a rectangle whose lengths are in range" {
+  expect refusal(`[[4, 0], [6, 7]]`, each(`[]`, `[[]]`, `[[4, 0], [6]]`))
+    == `"lot.max_stories": must be rows of cells, all of one length`
+
+  too_large = "the lot must be at most 1,000,000 wide, deep and high"
+  expect refusal(`[6, 7]`, `[6, 1000000000]`) == too_large
+  expect refusal(`"cell_size": 5`, `"cell_size": 500001`) == too_large
+}
+
+test "a misspelled name isn't skipped" {
+  expect refusal(`"facing"`, `"faces"`)
+    == `"windows[0]": line 5: the name at column 54 isn't allowed here`
+}
+
+test "a date or a window can't be listed twice" {
+  expect refusal(`"2027-03-20"`, `"2027-03-20", "2027-03-20"`)
+    == "the date 2027-03-20 is listed twice"
+  expect refusal(`"B"`, `"A"`) == `two windows are named "A"`
+}
+
+test "every window needs a required count" {
+  expect refusal(`"required_samples": 8,`, "")
+    == `the window "A" needs "required_samples", its own or the site's`
+}
+
+test "a window can't be inside a building" {
+  expect refusal(`"y": 20,`, `"y": 20.01,`)
+    == `the window "A" is inside "Flats". Put it on the wall`
+}
+
+test "a building may touch the lot, and stand only on cells of 0 stories" {
+  expect refusal(`[20, 30]`, `[10, 20]`) == "accepted"
+  expect refusal(`[0, 10], "y": [20, 30]`, `[5, 10], "y": [5, 20]`) == "accepted"
+  expect refusal(`[20, 30]`, `[9, 20]`)
+    .starts_with(`the building "Flats" stands on row 1, column 1 of the lot.`)
+}
+
+test "a damaged file is read or refused, with no panic" (position: u16, new_byte: u8?) {
+  var source = copy valid.bytes
+  index = Int(position) % source.size
+  if new_byte is some(byte) { source[index] = byte } else { source.truncate(index) }
+  _ = parse(source) catch e { expect not e.reason.is_empty() }
+}
