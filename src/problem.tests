@@ -1,0 +1,30 @@
+import ./sample_sites { house, lot, sample, three_cells }
+
+fn over(cell: Size, stories: Stories) -> Corridor {
+  Corridor { window: 0, caps: [Cap { cell, stories }] }
+}
+
+test "each ray caps the cells that it crosses, in whole stories" {
+  problem = Problem(three_cells(2))
+  expect problem.corridors == [over(0, 1), over(1, 4), over(2, 2)]
+  expect problem.demands == [Demand { first: 0, end: 3, needed: 2 }]
+
+  // The ray is 13 high at the top row, and 26 high at the bottom one.
+  deep = Site { ..three_cells(1), lot: lot(2, [5, 5, 5, 5]), samples: [sample(0, -3, 4)] }
+  expect Problem(deep).corridors[0].caps
+    == [Cap { cell: 1, stories: 1 }, Cap { cell: 3, stories: 2 }]
+}
+
+test "a ray that an existing building blocks caps nothing, on either side of the lot" {
+  shaded = Site { ..three_cells(3), buildings: [house(0, each(15, -10), 100)] }
+  expect Problem(shaded).corridors == [over(1, 4), over(2, 2)]
+  expect Problem(shaded).demands[0].needed == 2
+}
+
+test "a ray that clears the tallest building counts toward the requirement for free" {
+  low = Site { ..three_cells(2), lot: lot(3, [4, 4, 4]) }
+  expect Problem(low).corridors == [over(0, 1), over(2, 2)]
+  expect Problem(low).demands[0].needed == 1
+}
+
+expect Problem(three_cells(0)).corridors.is_empty()
