@@ -14,7 +14,15 @@ pub data Corridor { window: Size, caps: List<Cap> }
 // A window's corridors, which are `first..end`, and how many of them have to stay open.
 pub data Demand { first: Size, end: Size, needed: Size }
 
-pub data Problem { max_stories: List<Stories>, corridors: List<Corridor>, demands: List<Demand> }
+// A cap, as its cell sees it.
+pub data Crossing { corridor: Size, stories: Stories }
+
+pub data Problem {
+  max_stories: List<Stories>,
+  corridors: List<Corridor>,
+  demands: List<Demand>,            // One for each window.
+  crossings: List<List<Crossing>>,  // For each cell, with the lowest first.
+}
 
 pub fn Problem.new(site: Site) -> Problem {
   footprints = List.filled_by(site.lot.max_stories.size, cell => site.lot.footprint(cell))
@@ -25,7 +33,27 @@ pub fn Problem.new(site: Site) -> Problem {
     for caps in rays { corridors.push(Corridor { window, caps }) }
   }
 
-  Problem { max_stories: site.lot.max_stories, corridors, demands }
+  assemble(site.lot.max_stories, corridors, demands)
+}
+
+pub fn Corridor.clears(self, stories: [Stories]) -> Bool {
+  @caps.all(cap => stories[cap.cell] <= cap.stories)
+}
+
+fn assemble(
+  max_stories: [Stories],
+  take corridors: List<Corridor>,
+  take demands: List<Demand>,
+) -> Problem {
+  var crossings = List.filled(max_stories.size, List<Crossing>())
+  for index, corridor in corridors {
+    for cap in corridor.caps {
+      crossings[cap.cell].push(Crossing { corridor: index, stories: cap.stories })
+    }
+  }
+
+  for edit over_cell in crossings { over_cell.sort_by_int(crossing => crossing.stories) }
+  Problem { max_stories, corridors, demands, crossings }
 }
 
 // Returns the caps of each ray that the new building could take from a window, and how many of
