@@ -1,0 +1,75 @@
+// Writes a study as text for a terminal.
+import unicode { Align, format_table }
+import ./geometry { steps_per_unit }
+import ./site { Length, Site, Stories, Window }
+import ./study { Study }
+import ./sunshine { Sunshine }
+
+pub fn report(site: Site, study: Study) -> Text {
+  [
+    area_section(site, study.design.stories),
+    heights_section(site, study.design.stories),
+    sunshine_section(site, study.design.sunshine),
+  ].join("\n")
+}
+
+fn area_section(site: Site, stories: [Stories]) -> Text {
+  found = area(site, stories.sum())
+  limit = area(site, site.lot.max_stories.sum())
+  "Largest floor area found: {found}, of the {limit} that the height limits allow\n"
+}
+
+fn heights_section(site: Site, stories: [Stories]) -> Text {
+  lot = site.lot
+  cells = List.filled_by(stories.size, cell => {
+    if lot.max_stories[cell] == 0 { "." } else { "{stories[cell]}" }
+  })
+
+  width = cells.map(cell => cell.size).max() else panic("a lot has a cell")
+  var text = "Allowed heights, in stories of {length(site, lot.story_height)}"
+  text += " on cells of {length(site, lot.cell_size)}\n"
+  for row in cells.chunks(lot.columns) {
+    text += row.map(cell => cell.pad_start(width)).join("  ") + "\n"
+  }
+
+  text
+}
+
+fn sunshine_section(site: Site, sunshine: [Sunshine]) -> Text {
+  dates = if site.dates.size > 1 { site.dates } else { [] }
+  headings: List<Text> = ["Window", "Required", "Before", "After"]
+  var rows: List<List<Text>> = [headings + dates.map(date => "{date}")]
+  for index, window in site.windows {
+    Sunshine { before, after } = sunshine[index]
+    var row: List<Text> = [window.name, "{window.required}", "{before.size}", "{after.size}"]
+    for date in dates {
+      had = before.count(sample => sample.date == date)
+      kept = after.count(sample => sample.date == date)
+      row.push("{kept} of {had}")
+    }
+
+    if remark(window, before.size) is some(text) { row.push(text) }
+    rows.push(row)
+  }
+
+  alignments = [Align.left] + List.filled(rows[0].size - 1, Align.right)
+  "Sunshine, in samples of {site.sample_minutes.with_noun("minute", "minutes")}\n"
+    + format_table(rows, alignments)
+}
+
+fn remark(window: Window, before: Size) -> Str? {
+  if before == 0 { return "has no sun now" }
+  if before < window.required { return "already below, loses none" }
+  none
+}
+
+// The floor area of this many stories of one cell each.
+fn area(site: Site, stories: Int) -> Text {
+  side = F64(site.lot.cell_size) / F64(steps_per_unit)
+  number = (F64(stories) * side * side).to_fixed(2).without_trailing_zeros().with_commas()
+  "{number} {site.unit.name}²"
+}
+
+fn length(site: Site, steps: Length) -> Text {
+  "{F64(steps) / F64(steps_per_unit)} {site.unit.name}"
+}
