@@ -6,12 +6,14 @@ import cli
 import io
 import system
 import ./report { report }
+import ./search { Effort }
 import ./site_file
 import ./study { Study }
 
 // Finds a roomy building for a lot that leaves each neighboring window its required sunshine.
 data Options {
   site: cli.FileOrDash,  // the site as JSON, or - for standard input
+  effort: Effort = 1,    // search N times as long
 }
 
 Options is cli.Cli { site as "SITE" }
@@ -26,7 +28,7 @@ fn main() -> u8 {
     return io.report(1, "sunlot: {system.unquoted_line(e.reason)}")
   }
 
-  io.write_stdout(report(site, Study(site))) catch e {
+  io.write_stdout(report(site, Study(site, options.effort))) catch e {
     return io.report(3, "sunlot: the report is incomplete: {e}")
   }
 

@@ -1,28 +1,146 @@
 // Chooses which corridors to keep open, so that as many stories as possible fit under them.
+//
+// It uses simulated annealing. A cell only rises once every corridor over it has moved, and those
+// usually belong to many windows, so swapping one corridor at a time gets stuck. Instead, a step
+// picks a cell and a height for it, closes all the corridors in its way, and gives their windows
+// the cheapest replacements.
+import parallel
+import random { Rng }
 import ./problem { Problem }
 import ./selection { Selection }
 import ./site { Stories }
 
-pub fn largest_design(problem: Problem) -> List<Stories> {
-  var selection = Selection(problem)
-  for window, demand in problem.demands {
-    for _ in 0..demand.needed { selection.open(cheapest(problem, selection, window)) }
-  }
+// How many times longer than usual to search.
+pub type Effort = Int where 1 <= it <= 1_000_000
 
-  topped_up(problem, selection.stories)
+// These were tuned on lots of 64 to 1,600 cells.
+const runs = 8
+const base_steps = 10_000
+const steps_per_cell = 30
+const start_temperature_share = 0.15  // Of the stories that an average corridor removes by itself.
+const end_temperature = 0.3           // In stories.
+
+type Annealer {
+  problem: read Problem,
+  selection: Selection,
+  rng: Rng,
+  step: Int = 1,
+  evicted_at: List<Int>,  // For each corridor, the last step in which it was in the way.
 }
 
-// The closed corridor of a window that would remove the fewest stories.
-fn cheapest(problem: Problem, selection: Selection, window: Size) -> Size {
-  demand = problem.demands[window]
-  var best: Size? = none, least = Int.max_value()
-  for corridor in demand.first..demand.end {
-    if selection.is_open[corridor] { continue }
-    least = selection.loss_below(corridor, least) else continue
-    best = corridor
+// The seeds are fixed, so the same site always gets the same design.
+pub fn largest_design(problem: Problem, effort: Effort) -> List<Stories> {
+  steps = effort * (base_steps + steps_per_cell * problem.max_stories.size)
+  designs = parallel.filled_by(runs, run => {
+    var annealer = Annealer(problem, random.stream(0, run))
+    topped_up(problem, annealer.run(steps))
+  })
+
+  designs.max_by(stories => stories.sum()) else panic("there's at least one run")
+}
+
+// Starts by giving each window in turn its cheapest corridors.
+fn Annealer.new(problem: Problem, rng: Rng) -> Annealer {
+  var annealer = Annealer {
+    problem,
+    selection: Selection(problem),
+    rng,
+    evicted_at: List.filled(problem.corridors.size, 0),
   }
 
-  best else panic("a window needs no more corridors than it has")
+  var windows = List.filled_by(problem.demands.size, window => window)
+  annealer.rng.shuffle(edit windows)
+  for window in windows {
+    for _ in 0..problem.demands[window].needed { _ = annealer.open_cheapest(window) }
+  }
+
+  annealer
+}
+
+// Returns the best design that it passed through.
+fn Annealer.run(edit self, steps: Int) -> List<Stories> {
+  var best = @selection.stories, best_total = @selection.total
+  if @problem.corridors.is_empty() { return best }
+
+  hottest = start_temperature(@problem)
+  for index in 0..steps {
+    temperature = hottest * (end_temperature / hottest).pow(F64(index) / F64(steps))
+    tolerated_loss = -temperature * (1.0 - @rng.float()).ln()
+    @try_raising(@rng.below(best.size), F64(@selection.total) - tolerated_loss)
+    if @selection.total > best_total {
+      best = @selection.stories
+      best_total = @selection.total
+    }
+  }
+
+  best
+}
+
+fn start_temperature(problem: Problem) -> F64 {
+  removed = problem.corridors.sum(corridor => {
+    corridor.caps.sum(cap => problem.max_stories[cap.cell] - cap.stories)
+  })
+
+  end_temperature + start_temperature_share * F64(removed) / F64(problem.corridors.size)
+}
+
+// Moves corridors out of a cell's way, and puts them back if fewer than `least_total` stories
+// remain.
+fn Annealer.try_raising(edit self, cell: Size, least_total: F64) {
+  if @selection.stories[cell] == @problem.max_stories[cell] { return }
+
+  var closed = @evict(cell, @rng.between(@selection.stories[cell] + 1, @problem.max_stories[cell]))
+  @rng.shuffle(edit closed)
+  var opened = List<Size>()
+  for corridor in closed {
+    opened.push(@open_cheapest(@problem.corridors[corridor].window))
+    if F64(@selection.total) < least_total {
+      for replacement in opened { @selection.close(replacement) }
+      for original in closed { @selection.open(original) }
+      return
+    }
+  }
+}
+
+// Closes the corridors that keep a cell below this height, and returns them.
+fn Annealer.evict(edit self, cell: Size, stories: Stories) -> List<Size> {
+  @step += 1
+  var closed = List<Size>()
+  for crossing in @problem.crossings[cell] {
+    if crossing.stories >= stories { break }
+    @evicted_at[crossing.corridor] = @step
+    if @selection.is_open[crossing.corridor] {
+      @selection.close(crossing.corridor)
+      closed.push(crossing.corridor)
+    }
+  }
+
+  closed
+}
+
+// A window only takes a corridor that was just evicted if it has no other.
+fn Annealer.open_cheapest(edit self, window: Size) -> Size {
+  corridor = @cheapest(window, is_evicted: false)
+    else @cheapest(window, is_evicted: true)
+    else panic("a window needs no more corridors than it has")
+  @selection.open(corridor)
+  corridor
+}
+
+// The closed corridor that would remove the fewest stories. A random start breaks ties.
+fn Annealer.cheapest(edit self, window: Size, is_evicted: Bool) -> Size? {
+  demand = @problem.demands[window]
+  var best: Size? = none, least = Int.max_value()
+  var corridor = @rng.between(demand.first, demand.end - 1)
+  for _ in demand.first..demand.end {
+    corridor = if corridor + 1 == demand.end { demand.first } else { corridor + 1 }
+    if @selection.is_open[corridor] or (@evicted_at[corridor] == @step) != is_evicted { continue }
+    least = @selection.loss_below(corridor, least) else continue
+    best = corridor
+    if least == 0 { break }
+  }
+
+  best
 }
 
 // Raises each cell in turn as far as the windows can spare. Raising a cell never gives a window

@@ -1,8 +1,9 @@
-import ./sample_sites { random_site, three_cells }
+import ./model
+import ./sample_sites { lot, random_site, sample, three_cells, window }
 import ./site { Site }
 import ./sunshine { verify }
 
-fn design(site: Site) -> List<Stories> { largest_design(Problem(site)) }
+fn design(site: Site) -> List<Stories> { largest_design(Problem(site), 1) }
 
 test "the cheapest rays are the ones that stay open" {
   expect design(three_cells(0)) == [5, 5, 5]
@@ -25,4 +26,20 @@ test "a design keeps the rules, and one more story anywhere would break them" (s
 test "topping up spends the sun that windows can spare" {
   expect topped_up(Problem(three_cells(2)), [0, 0, 0]) == [5, 4, 2]
   expect topped_up(Problem(three_cells(2)), [0, 0, 3]) == [1, 4, 5]
+}
+
+test "two windows share one gap, though each has a cheaper one of its own" {
+  site = Site {
+    ..three_cells(1),
+    lot: lot(3, [3, 4, 3]),
+    windows: [window(10, 20, 0, 1), window(20, 20, 0, 1)],
+    samples: [sample(-1, -5, 1), sample(1, -5, 1)],
+  }
+
+  expect design(site) == [3, 0, 3]
+}
+
+test "on a small lot, no design is larger than the one that's found" (seed: Int) {
+  site = random_site(seed)
+  expect design(site).sum() == model.largest_total(site)
 }

@@ -1,19 +1,19 @@
 // Everything that's worked out for a site.
 import ./problem { Problem }
-import ./search
+import ./search { Effort }
 import ./site { Site }
 import ./sunshine { Verified, is_protected, is_within_limits, verify }
 
 pub data Study { design: Verified }
 
-pub fn Study.new(site: Site) -> Study {
+pub fn Study.new(site: Site, effort: Effort) -> Study {
   // The search isn't proved. These hold because its answer is verified on every run.
   claim is_within_limits(site.lot, result.design.stories)
   claim every window in site.windows {
     is_protected(site, window, site.lot.blocks(result.design.stories))
   }
 
-  stories = search.largest_design(Problem(site))
+  stories = search.largest_design(Problem(site), effort)
   design = verify(site, stories) else panic("the search returned a design that breaks the rules")
   Study { design }
 }
