@@ -8,7 +8,8 @@ import ./sunshine { spare_samples, sunny_samples }
 // While a ray is open, this cell can have at most this many stories.
 pub data Cap { cell: Size, stories: Stories }
 
-// The space that a ray needs above the lot. It has a cap for each cell that could block the ray.
+// The space that a ray needs above the lot. It has a cap for each cell that could block the ray,
+// in the cells' order.
 pub data Corridor { window: Size, caps: List<Cap> }
 
 // A window's corridors, which are `first..end`, and how many of them have to stay open.

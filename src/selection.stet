@@ -10,18 +10,26 @@ pub type Selection {
   problem: read Problem,
   pub readonly is_open: List<Bool>,
   pub readonly stories: List<Stories>,
-  pub readonly total: Int,    // The sum of `stories`.
-  levels: List<List<Level>>,  // For each cell, from the lowest up to its limit, which always holds.
+  pub readonly total: Int,  // The sum of `stories`.
+
+  // Each cell's levels in turn, from the lowest up to the cell's limit, which always holds.
+  levels: List<Level>,
+
+  // For each cap of each corridor, its place in `levels`.
+  places: List<List<Size>>,
 }
 
 // Every corridor starts closed.
 pub fn Selection.new(problem: Problem) -> Selection {
-  levels = List.filled_by(problem.max_stories.size, cell => {
-    var caps =
-      problem.crossings[cell].map(crossing => Level { stories: crossing.stories, holds: 0 })
-    caps.dedup()
-    caps + [Level { stories: problem.max_stories[cell], holds: 1 }]
-  })
+  var levels = List<Level>(), places = List.filled(problem.corridors.size, List<Size>())
+  for cell, crossings in problem.crossings {
+    for alike in crossings.chunks_by(crossing => crossing.stories) {
+      for crossing in alike { places[crossing.corridor].push(levels.size) }
+      levels.push(Level { stories: alike[0].stories, holds: 0 })
+    }
+
+    levels.push(Level { stories: problem.max_stories[cell], holds: 1 })
+  }
 
   Selection {
     problem,
@@ -29,6 +37,7 @@ pub fn Selection.new(problem: Problem) -> Selection {
     stories: problem.max_stories,
     total: problem.max_stories.sum(),
     levels,
+    places,
   }
 }
 
@@ -36,9 +45,8 @@ pub fn Selection.open(edit self, corridor: Size) {
   require not @is_open[corridor]
 
   @is_open[corridor] = true
-  for cap in @problem.corridors[corridor].caps {
-    edit levels = @levels[cap.cell]
-    levels[levels.partition_point(level => level.stories < cap.stories)].holds += 1
+  for index, cap in @problem.corridors[corridor].caps {
+    @levels[@places[corridor][index]].holds += 1
     if cap.stories < @stories[cap.cell] { @set_stories(cap.cell, cap.stories) }
   }
 }
@@ -47,13 +55,12 @@ pub fn Selection.close(edit self, corridor: Size) {
   require @is_open[corridor]
 
   @is_open[corridor] = false
-  for cap in @problem.corridors[corridor].caps {
-    edit levels = @levels[cap.cell]
-    var index = levels.partition_point(level => level.stories < cap.stories)
-    levels[index].holds -= 1
+  for index, cap in @problem.corridors[corridor].caps {
+    var place = @places[corridor][index]
+    @levels[place].holds -= 1
     if cap.stories == @stories[cap.cell] {
-      while levels[index].holds == 0 { index += 1 }
-      @set_stories(cap.cell, levels[index].stories)
+      while @levels[place].holds == 0 { place += 1 }
+      @set_stories(cap.cell, @levels[place].stories)
     }
   }
 }
