@@ -17,7 +17,7 @@ fn with_tool(scene: fn()) {
   scenarios.run(main, autostart: false, files: [("site.json", site)], scene)
 }
 
-test "it prints the heights and the sunshine, from a file or standard input" with scenarios {
+test "it prints the whole report, from a file or standard input" with scenarios {
   stdout = """
     Largest floor area found: 1,000 m², of the 1,900 m² that the height limits allow
 
@@ -29,6 +29,10 @@ test "it prints the heights and the sunshine, from a file or standard input" wit
     Cellar          4       0      0      0 of 0      0 of 0  has no sun now
     Kitchen         4       6      4      2 of 3      2 of 3
     Attic           4       2      2      1 of 1      1 of 1  already below, loses none
+
+    Windows that cost the most floor area, as estimated by searching again
+    Window   Gained if it's waived  Lost if it's the only one
+    Kitchen                 900 m²                     900 m²
 
     """
 

@@ -37,6 +37,19 @@ pub fn Problem.new(site: Site) -> Problem {
   assemble(site.lot.max_stories, corridors, demands)
 }
 
+// The same problem, with the other windows' requirements waived.
+pub fn Problem.protecting(self, is_protected: fn(Size) -> Bool) -> Problem {
+  var corridors = List<Corridor>(), demands = List<Demand>()
+  for window, demand in @demands {
+    first = corridors.size
+    needed = if is_protected(window) { demand.needed } else { 0 }
+    if needed > 0 { corridors.extend(@corridors[demand.first..demand.end]) }
+    demands.push(Demand { first, end: corridors.size, needed })
+  }
+
+  assemble(@max_stories, corridors, demands)
+}
+
 pub fn Corridor.clears(self, stories: [Stories]) -> Bool {
   @caps.all(cap => stories[cap.cell] <= cap.stories)
 }

@@ -1,5 +1,6 @@
 // Writes a study as text for a terminal.
 import unicode { Align, format_table }
+import ./costs { Cost }
 import ./geometry { steps_per_unit }
 import ./site { Length, Site, Stories, Window }
 import ./study { Study }
@@ -10,6 +11,7 @@ pub fn report(site: Site, study: Study) -> Text {
     area_section(site, study.design.stories),
     heights_section(site, study.design.stories),
     sunshine_section(site, study.design.sunshine),
+    costs_section(site, study.costs),
   ].join("\n")
 }
 
@@ -61,6 +63,21 @@ fn remark(window: Window, before: Size) -> Str? {
   if before == 0 { return "has no sun now" }
   if before < window.required { return "already below, loses none" }
   none
+}
+
+fn costs_section(site: Site, costs: [Cost]) -> Text {
+  var ranked = List.filled_by(costs.size, index => (site.windows[index].name, costs[index]))
+  ranked.retain(((_, cost)) => cost.alone > 0)
+  if ranked.is_empty() { return "No window costs any floor area.\n" }
+
+  ranked.sort_by(((_, cost)) => (-cost.if_waived, -cost.alone))
+  var rows: List<List<Text>> = [["Window", "Gained if it's waived", "Lost if it's the only one"]]
+  for (name, cost) in ranked {
+    rows.push([name, area(site, cost.if_waived), area(site, cost.alone)])
+  }
+
+  "Windows that cost the most floor area, as estimated by searching again\n"
+    + format_table(rows, [:left, :right, :right])
 }
 
 // The floor area of this many stories of one cell each.

@@ -31,30 +31,47 @@ type Annealer {
 // The seeds are fixed, so the same site always gets the same design.
 pub fn largest_design(problem: Problem, effort: Effort) -> List<Stories> {
   steps = effort * (base_steps + steps_per_cell * problem.max_stories.size)
-  designs = parallel.filled_by(runs, run => {
-    var annealer = Annealer(problem, random.stream(0, run))
-    topped_up(problem, annealer.run(steps))
-  })
-
+  designs = parallel.filled_by(runs, run => anneal(problem, problem.max_stories, steps, run))
   designs.max_by(stories => stories.sum()) else panic("there's at least one run")
 }
 
-// Starts by giving each window in turn its cheapest corridors.
-fn Annealer.new(problem: Problem, rng: Rng) -> Annealer {
+// One more run, from a design that was made for a similar problem. If that design already
+// leaves every window enough, the result is at least as large.
+pub fn adapted_design(problem: Problem, start: [Stories], steps: Int) -> List<Stories> {
+  anneal(problem, start, steps, runs)
+}
+
+fn anneal(problem: Problem, start: [Stories], steps: Int, run: Int) -> List<Stories> {
   var annealer = Annealer {
     problem,
     selection: Selection(problem),
-    rng,
+    rng: random.stream(0, run),
     evicted_at: List.filled(problem.corridors.size, 0),
   }
 
-  var windows = List.filled_by(problem.demands.size, window => window)
-  annealer.rng.shuffle(edit windows)
-  for window in windows {
-    for _ in 0..problem.demands[window].needed { _ = annealer.open_cheapest(window) }
+  annealer.start_from(start)
+  topped_up(problem, annealer.run(steps))
+}
+
+// Gives each window the corridors that a design leaves clear, and then the cheapest of the rest.
+fn Annealer.start_from(edit self, stories: [Stories]) {
+  var shortfalls = List<(Size, Int)>()
+  for window, demand in @problem.demands {
+    var missing = demand.needed
+    for corridor in demand.first..demand.end {
+      if missing > 0 and @problem.corridors[corridor].clears(stories) {
+        @selection.open(corridor)
+        missing -= 1
+      }
+    }
+
+    shortfalls.push((window, missing))
   }
 
-  annealer
+  @rng.shuffle(edit shortfalls)
+  for (window, missing) in shortfalls {
+    for _ in 0..missing { _ = @open_cheapest(window) }
+  }
 }
 
 // Returns the best design that it passed through.

@@ -1,10 +1,11 @@
 // Everything that's worked out for a site.
+import ./costs { Cost, with_costs }
 import ./problem { Problem }
 import ./search { Effort }
 import ./site { Site }
 import ./sunshine { Verified, is_protected, is_within_limits, verify }
 
-pub data Study { design: Verified }
+pub data Study { design: Verified, costs: List<Cost> }
 
 pub fn Study.new(site: Site, effort: Effort) -> Study {
   // The search isn't proved. These hold because its answer is verified on every run.
@@ -13,7 +14,9 @@ pub fn Study.new(site: Site, effort: Effort) -> Study {
     is_protected(site, window, site.lot.blocks(result.design.stories))
   }
 
-  stories = search.largest_design(Problem(site), effort)
-  design = verify(site, stories) else panic("the search returned a design that breaks the rules")
-  Study { design }
+  problem = Problem(site)
+  found = with_costs(problem, search.largest_design(problem, effort), effort)
+  design =
+    verify(site, found.stories) else panic("the search returned a design that breaks the rules")
+  Study { design, costs: found.costs }
 }

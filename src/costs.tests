@@ -1,0 +1,37 @@
+import ./model
+import ./sample_sites { random_site, three_cells }
+import ./search { largest_design }
+import ./site { Site }
+
+fn costed(site: Site) -> Costed {
+  problem = Problem(site)
+  with_costs(problem, largest_design(problem, 1), 1)
+}
+
+test "a lone window costs all that's lost, and waiving one of two twins gains nothing" {
+  var site = three_cells(2)
+  expect costed(site).costs == [Cost { if_waived: 4, alone: 4 }]
+
+  site.windows.push(site.windows[0])
+  expect costed(site).costs == List.filled(2, Cost { if_waived: 0, alone: 4 })
+}
+
+test "a window isn't blamed for a design that could have been larger" {
+  expect with_costs(Problem(three_cells(1)), [1, 5, 5], 1)
+    == Costed { stories: [5, 4, 5], costs: [Cost { if_waived: 1, alone: 1 }] }
+}
+
+test "on a small lot, the costs are exact" (seed: Int) {
+  site = random_site(seed)
+  largest = model.largest_total(site)
+  expected = List.filled_by(site.windows.size, index => {
+    var others = copy site.windows
+    window = others.remove(index)
+    Cost {
+      if_waived: model.largest_total(Site { ..site, windows: others }) - largest,
+      alone: site.lot.max_stories.sum() - model.largest_total(Site { ..site, windows: [window] }),
+    }
+  })
+
+  expect costed(site).costs == expected
+}
