@@ -1,9 +1,11 @@
 // Writes a study as text for a terminal.
+import time { Date }
 import unicode { Align, format_table }
 import ./costs { Cost }
 import ./geometry { steps_per_unit }
 import ./site { Length, Site, Stories, Window }
 import ./study { Study }
+import ./sun { Sample }
 import ./sunshine { Sunshine }
 
 pub fn report(site: Site, study: Study) -> Text {
@@ -45,12 +47,10 @@ fn sunshine_section(site: Site, sunshine: [Sunshine]) -> Text {
     Sunshine { before, after } = sunshine[index]
     var row: List<Text> = [window.name, "{window.required}", "{before.size}", "{after.size}"]
     for date in dates {
-      had = before.count(sample => sample.date == date)
-      kept = after.count(sample => sample.date == date)
-      row.push("{kept} of {had}")
+      row.push("{count_on(date, after)} of {count_on(date, before)}")
     }
 
-    if remark(window, before.size) is some(text) { row.push(text) }
+    if remark(site, window, sunshine[index]) is some(text) { row.push(text) }
     rows.push(row)
   }
 
@@ -59,11 +59,18 @@ fn sunshine_section(site: Site, sunshine: [Sunshine]) -> Text {
     + format_table(rows, alignments)
 }
 
-fn remark(window: Window, before: Size) -> Str? {
-  if before == 0 { return "has no sun now" }
-  if before < window.required { return "already below, loses none" }
+fn remark(site: Site, window: Window, sunshine: Sunshine) -> Str? {
+  Sunshine { before, after } = sunshine
+  if before.is_empty() { return "has no sun now" }
+  if before.size < window.required { return "already below, loses none" }
+  if site.dates.any(date => count_on(date, before) > 0 and count_on(date, after) == 0) {
+    return "loses a whole day's sun"
+  }
+
   none
 }
+
+fn count_on(date: Date, samples: [Sample]) -> Int { samples.count(sample => sample.date == date) }
 
 fn costs_section(site: Site, costs: [Cost]) -> Text {
   var ranked = List.filled_by(costs.size, index => (site.windows[index].name, costs[index]))

@@ -29,3 +29,15 @@ test "with no windows, the lot is built to its limits" {
   expect text.contains("on cells of 12.5 ft\n5  5  5\n")
   expect text.ends_with("No window costs any floor area.\n")
 }
+
+test "a window that keeps its count is still flagged if it loses all the sun of one date" {
+  var site = site_in_feet(["A"])
+  spring = site.samples[0]
+  winter = Sample { ..spring, date: Date { year: 2027, month: 12, day: 21 } }
+  site.dates.push(winter.date)
+
+  expect remark(site, site.windows[0], Sunshine { before: [spring, winter], after: [spring] })
+    == "loses a whole day's sun"
+  expect remark(site, site.windows[0], Sunshine { before: [spring, spring], after: [spring] })
+    is none
+}
