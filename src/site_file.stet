@@ -53,6 +53,10 @@ pub fn parse(source: [u8]) -> Site {
     fail InvalidSite { reason: "two windows are named \"{name}\"" }
   }
 
+  if file.hours is some(hours) and hours.length() < 1m * file.sample_minutes {
+    fail InvalidSite { reason: "the hours are too short for one sample" }
+  }
+
   sky = Sky {
     latitude: file.latitude,
     grid_bearing: file.grid_bearing,

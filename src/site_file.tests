@@ -74,6 +74,11 @@ test "a date or a window can't be listed twice" {
   expect refusal(`"B"`, `"A"`) == `two windows are named "A"`
 }
 
+test "the hours have to hold a sample" {
+  expect refusal("15:00", "09:14") == "the hours are too short for one sample"
+  expect refusal("15:00", "09:15") == "accepted"
+}
+
 test "every window needs a required count" {
   expect refusal(`"required_samples": 8,`, "")
     == `the window "A" needs "required_samples", its own or the site's`

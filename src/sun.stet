@@ -19,6 +19,10 @@ pub data Sky {
 
 pub data Hours { from: TimeOfDay, to: TimeOfDay } where from < to, "must start before they end"
 
+pub fn Hours.length(self) -> Duration {
+  Duration.from_ms(@to.ms_since_midnight() - @from.ms_since_midnight())
+}
+
 // The sun at one moment when it's up.
 pub data Sample { date: Date, toward: Direction }
 
