@@ -16,3 +16,16 @@
 5. The sunshine that's printed is the sunshine that the printed heights leave. No ray is counted
    that passes through a building, or through the seam between two that touch.
 6. No floor is given up for nothing: one more story on any cell would break one of the rules above.
+
+## Other rules
+- The ground is level, and a window is one point. The sun is a point too, with no refraction, and its
+  declination for a whole date is the one at noon UTC.
+- A sample is taken in the middle of its period, and only if the sun is up then. A part of a period
+  that's left at the end of the hours isn't sampled.
+- A ray that touches a wall or a corner is blocked. One that just touches the edge of a roof isn't.
+- Lengths are rounded to a thousandth of the unit. They go up to 1,000,000, as do the lot's width,
+  depth and height, so that the geometry can be exact.
+- A site is refused if a window is inside an existing building, if a building stands on a cell that
+  may be built on, if a date or a window's name is repeated, if the hours are shorter than one
+  sample, or if it has a field that isn't known.
+- The table of costs leaves out the windows that cost nothing. Ties keep the file's order.
