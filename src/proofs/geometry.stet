@@ -29,8 +29,9 @@ proof fn inside_means_too_tall(ray: Ray, along: Fraction, footprint: Footprint, 
 
   x = approach(ray.start.x, ray.toward.x, footprint.x)
   y = approach(ray.start.y, ray.toward.y, footprint.y)
-  prove is_within_at(x, along) and is_within_at(y, along)
   entered_earlier(x, y, along, ray.toward.z, height - ray.start.z)
+
+  // The same argument holds with the axes swapped.
   entered_earlier(y, x, along, ray.toward.z, height - ray.start.z)
 }
 
@@ -42,15 +43,6 @@ proof fn entered_earlier(side: Approach, other: Approach, along: Fraction, rise:
   claim side.is_ever_within() and roof > 0
   claim side.near * other.speed <= other.far * side.speed
   claim if side.near > 0 { side.near * rise / side.speed < roof }
-
-  prove side.near * along.bottom * other.speed <= side.speed * along.top * other.speed
-  prove other.speed * along.top * side.speed <= other.far * along.bottom * side.speed
-
-  if side.near > 0 {
-    prove side.near * along.bottom * rise <= side.speed * along.top * rise
-    prove rise * along.top * side.speed < roof * along.bottom * side.speed
-    prove side.near * rise < roof * side.speed
-  }
 }
 
 // The point that's inside is where the ray enters the later of the two spans. If it starts within
@@ -88,6 +80,4 @@ proof fn within_both(ray: Ray, along: Fraction, footprint: Footprint, height: He
   require is_within_at(approach(ray.start.y, ray.toward.y, footprint.y), along)
   require ray.toward.z * along.top < (height - ray.start.z) * along.bottom
   claim passes_through(ray, footprint, height)
-
-  prove is_inside_at(ray, along, footprint, height)
 }
