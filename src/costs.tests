@@ -1,5 +1,5 @@
 import ./model
-import ./sample_sites { random_site, three_cells }
+import ./sample_sites { random_sites, three_cells }
 import ./search { largest_design }
 import ./site { Site }
 
@@ -22,7 +22,7 @@ test "a window isn't blamed for a design that could have been larger" {
 }
 
 test "on a small lot, the costs are exact" (seed: Int) {
-  site = random_site(seed)
+  site = each(random_sites(seed))
   largest = model.largest_total(site)
   expected = List.filled_by(site.windows.size, index => {
     var others = copy site.windows

@@ -1,44 +1,55 @@
-// A slow model of the spec for the sites that `random_site` makes. It walks along each ray, tries
+// A slow model of the spec for the sites that `random_sites` makes. It walks along each ray, tries
 // every design, and calls none of the program's functions.
-import ./geometry { Direction, Point }
-import ./site { Site }
+import ./geometry { Direction, Footprint, Point, Span }
+import ./sample_sites { surrounded_site }
+import ./site { Lot, Site, Stories, Window }
+import ./sun { Sample }
 
-// In those sites, a ray only meets a wall at a multiple of 1/12 of its direction, and has passed
-// everything by 25 times its direction.
+// In those sites, a ray only meets a wall at a multiple of 1/12 of its direction, and nothing is
+// taller than 60.
 const ticks = 12
-const reach = 25 * ticks
+const ceiling = 60 * ticks
 
-// For each cell, the lowest that a ray is while it's over it, in ticks.
-data Path { lowest: List<Int?> }
+// For each cell, the most stories that fit under a sample's ray, or none if it misses that cell.
+data Path { sample: Sample, room: List<Int?> }
 
-data Neighbor { required: Int, sunny: List<Path> }
+pub type Neighbor { required: Int, sunny: List<Path> }
+
+pub fn neighbors(site: Site) -> List<Neighbor> {
+  site.windows.map(window => Neighbor {
+    required: window.required,
+    sunny: site.samples.filter_map(sample => path_if_sunny(site, window, sample)),
+  })
+}
 
 // The most stories that any design has which keeps the rules.
 pub fn largest_total(site: Site) -> Int {
-  neighbors = site.windows.map(window => Neighbor {
-    required: window.required,
-    sunny: site.samples.filter_map(sample => path_if_sunny(site, window.position, sample.toward)),
-  })
-
-  allowed = every_design(site).filter(design => neighbors.all(neighbor => neighbor.accepts(design)))
+  judges = neighbors(site)
+  allowed = every_design(site).filter(design => judges.all(neighbor => neighbor.accepts(design)))
   allowed.map(design => design.sum()).max() else panic("an empty lot is always allowed")
 }
 
-fn Neighbor.accepts(self, design: [Int]) -> Bool {
+pub fn Neighbor.before(self) -> List<Sample> { @sunny.map(path => path.sample) }
+
+pub fn Neighbor.after(self, design: [Stories]) -> List<Sample> {
+  @sunny.filter(path => path.clears(design)).map(path => path.sample)
+}
+
+pub fn Neighbor.accepts(self, design: [Stories]) -> Bool {
   after = @sunny.count(path => path.clears(design))
   if @sunny.size < @required { after == @sunny.size } else { after >= @required }
 }
 
-fn Path.clears(self, design: [Int]) -> Bool {
-  for cell, lowest in @lowest {
-    if lowest is some(z) and z < design[cell] * 10 * ticks { return false }
+fn Path.clears(self, design: [Stories]) -> Bool {
+  for cell, room in @room {
+    if room is some(stories) and stories < design[cell] { return false }
   }
 
   true
 }
 
-fn every_design(site: Site) -> List<List<Int>> {
-  var designs: List<List<Int>> = [[]]
+pub fn every_design(site: Site) -> List<List<Stories>> {
+  var designs: List<List<Stories>> = [[]]
   for limit in site.lot.max_stories {
     designs = designs.flat_map(design => List.filled_by(limit + 1, stories => design + [stories]))
   }
@@ -46,23 +57,84 @@ fn every_design(site: Site) -> List<List<Int>> {
   designs
 }
 
-fn path_if_sunny(site: Site, start: Point, toward: Direction) -> Path? {
+fn path_if_sunny(site: Site, window: Window, sample: Sample) -> Path? {
+  sun = sample.toward
+  if window.facing is some(facing) and facing.x * sun.x + facing.y * sun.y <= 0 { return none }
   for house in site.buildings {
-    lowest = lowest_over(start, toward, house.footprint.x.low, house.footprint.y.low)
+    lowest = lowest_over(window.position, sun, house.footprint)
     if lowest is some(z) and z < house.height * ticks { return none }
   }
 
-  corners = [(0, 10), (10, 10), (20, 10), (0, 0), (10, 0), (20, 0)]
-  Path { lowest: corners.map(((x, y)) => lowest_over(start, toward, x, y)) }
+  room = squares(site.lot).map(square => {
+    lowest_over(window.position, sun, square).map(z => z / (site.lot.story_height * ticks))
+  })
+
+  Path { sample, room }
 }
 
-// Takes the bottom left corner of a square that's 10 wide.
-fn lowest_over(start: Point, toward: Direction, left: Int, bottom: Int) -> Int? {
-  for tick in 1..=reach {
-    x = (start.x - left) * ticks + toward.x * tick
-    y = (start.y - bottom) * ticks + toward.y * tick
-    if 0 <= x <= 10 * ticks and 0 <= y <= 10 * ticks { return start.z * ticks + toward.z * tick }
+// Lays the cells from the origin, and puts each row in front of those below it.
+fn squares(lot: Lot) -> List<Footprint> {
+  var laid = List<Footprint>(), y = Span { low: 0, high: lot.cell_size }
+  while laid.size < lot.max_stories.size {
+    row = List.filled_by(lot.columns, column => Footprint {
+      x: Span { low: column * lot.cell_size, high: (column + 1) * lot.cell_size },
+      y,
+    })
+
+    laid = row + laid
+    y = Span { low: y.high, high: y.high + lot.cell_size }
+  }
+
+  laid
+}
+
+// The lowest that a ray is while it's over a footprint and below the ceiling, in ticks.
+fn lowest_over(start: Point, toward: Direction, footprint: Footprint) -> Int? {
+  var x = start.x * ticks, y = start.y * ticks, z = start.z * ticks
+  while z < ceiling {
+    x += toward.x
+    y += toward.y
+    z += toward.z
+    if is_within(x, footprint.x) and is_within(y, footprint.y) { return z }
   }
 
   none
+}
+
+fn is_within(position: Int, span: Span) -> Bool {
+  span.low * ticks <= position <= span.high * ticks
+}
+
+// Whether an existing building stops this ray before it reaches a cell that could have.
+fn is_stopped_on_the_way(site: Site, start: Point, toward: Direction) -> Bool {
+  for cell, square in squares(site.lot) {
+    at_cell = lowest_over(start, toward, square) else continue
+    if at_cell >= site.lot.max_stories[cell] * site.lot.story_height * ticks { continue }
+    for house in site.buildings {
+      at_house = lowest_over(start, toward, house.footprint) else continue
+      is_own_wall = at_house == start.z * ticks + toward.z
+      if not is_own_wall and at_house < min(at_cell, house.height * ticks) { return true }
+    }
+  }
+
+  false
+}
+
+test "the drawn sites often have the cases that they're meant to try" {
+  var walls_that_restrict = 0, shaded_on_the_way = 0, already_below = 0
+  for seed in 0..100 {
+    site = surrounded_site(seed)
+    for index, neighbor in neighbors(site) {
+      window = site.windows[index]
+      if site.samples.any(sample => is_stopped_on_the_way(site, window.position, sample.toward)) {
+        shaded_on_the_way += 1
+      }
+
+      if neighbor.accepts(site.lot.max_stories) { continue }
+      if window.facing is not none { walls_that_restrict += 1 }
+      if neighbor.sunny.size < neighbor.required { already_below += 1 }
+    }
+  }
+
+  expect walls_that_restrict >= 50 and shaded_on_the_way >= 20 and already_below >= 20
 }

@@ -1,11 +1,12 @@
-// Small sites for tests, in which a cell is 10 wide and a story is 10 high.
-import random
+// Small sites for tests. Unless it's drawn, a cell is 10 wide and a story is 10 high.
+import random { Rng }
 import time { Date }
 import ./geometry { Block, Direction, Footprint, Point, Span }
 import ./site { Lot, SampleCount, Site, Stories, Window }
-import ./sun { Sample }
+import ./sun { Facing, Sample }
 
 const equinox = Date { year: 2027, month: 3, day: 20 }
+const solstice = Date { year: 2027, month: 12, day: 21 }
 
 pub fn sample(x: Int, y: Int, z: Int) -> Sample {
   Sample { date: equinox, toward: Direction { x, y, z } }
@@ -41,9 +42,12 @@ pub fn three_cells(required: SampleCount) -> Site {
   }
 }
 
-// A lot of 3 by 2 cells, with windows to its north. Positions are multiples of 5 and directions are
-// small, so that rays often run along seams and graze edges.
-pub fn random_site(seed: Int) -> Site {
+// A site of each kind. On the plan, positions are multiples of 5 and directions are at most 5, so
+// that rays often run along seams and graze edges.
+pub fn random_sites(seed: Int) -> List<Site> { [open_site(seed), surrounded_site(seed)] }
+
+// A lot of 3 by 2 cells, with windows to its north.
+fn open_site(seed: Int) -> Site {
   var rng = random.new(seed), site = three_cells(0)
   site.lot = lot(3, List.filled_by(6, _ => rng.between(0, 3)))
   site.buildings = List.filled_by(rng.below(3), _ => {
@@ -59,4 +63,77 @@ pub fn random_site(seed: Int) -> Site {
   })
 
   site
+}
+
+// A lot of up to six cells in any shape. Buildings stand on every side of it and on its empty
+// cells, and most windows are in their walls.
+pub fn surrounded_site(seed: Int) -> Site {
+  var rng = random.new(seed), site = three_cells(0)
+  columns = rng.between(1, 4)
+  rows = rng.between(1, 6 / columns)
+  site.lot = Lot {
+    cell_size: 5 * rng.between(1, 3),
+    story_height: rng.between(5, 15),
+    columns,
+    max_stories: List.filled_by(rows * columns, _ => rng.between(0, 3)),
+  }
+
+  width = columns * site.lot.cell_size
+  depth = rows * site.lot.cell_size
+  for _ in 0..rng.below(10) {
+    footprint = Footprint { x: span_near(edit rng, width), y: span_near(edit rng, depth) }
+    cells = site.lot.blocks(site.lot.max_stories)
+    if cells.any(cell => cell.height > 0 and cell.footprint.overlaps(footprint)) { continue }
+    site.buildings.push(Block { footprint, height: rng.between(1, 25) })
+  }
+
+  site.windows = List.filled_by(rng.between(1, 5), index => {
+    free = window(span_near(edit rng, width).low, span_near(edit rng, depth).low, rng.below(10), 0)
+    home = site.buildings.get(rng.below(site.buildings.size + 1))
+    placed = if home is some(building) { window_of(edit rng, building, width, depth) } else { free }
+    Window { ..placed, name: "window-{index}", required: rng.below(9) }
+  })
+
+  site.dates = [equinox, solstice]
+  site.samples = List.filled_by(14, index => {
+    // Rays that pointed anywhere would seldom cross the lot, so each heads toward it from a window.
+    from = site.windows[index % site.windows.size].position
+    (x, y) = (rng.between(0, width) - from.x, rng.between(0, depth) - from.y)
+    reach = max(max(x.abs(), y.abs()), 1)
+    toward = Direction { x: 5 * x / reach, y: 5 * y / reach, z: rng.between(1, 3) }
+
+    Sample { date: site.dates[index / 7], toward }
+  })
+
+  site
+}
+
+// It may be before, within or after a side of the lot that has this length.
+fn span_near(edit rng: Rng, length: Int) -> Span {
+  low = 5 * rng.between(-4, length / 5 + 2)
+  Span { low, high: low + 5 * rng.between(1, 3) }
+}
+
+// A skylight, or a window in a wall. Its facing is usually the wall's, but may be left out or
+// askew.
+fn window_of(edit rng: Rng, building: Block, width: Int, depth: Int) -> Window {
+  Footprint { x, y } = building.footprint
+  across = 5 * rng.between(x.low / 5, x.high / 5)
+  along = 5 * rng.between(y.low / 5, y.high / 5)
+  z = rng.below(building.height)
+  toward_lot = [y.high <= 0, x.high <= 0, y.low >= depth, x.low >= width].find(true)
+  side = if toward_lot is some(wall) and rng.below(3) > 0 { wall } else { rng.below(5) }
+  (unfaced, facing) = match side {
+    0 => (window(across, y.high, z, 0), Facing(0.0))
+    1 => (window(x.high, along, z, 0), Facing(90.0))
+    2 => (window(across, y.low, z, 0), Facing(180.0))
+    3 => (window(x.low, along, z, 0), Facing(270.0))
+    else => return window(across, along, building.height, 0)
+  }
+
+  match rng.below(6) {
+    0 => unfaced
+    1 => Window { ..unfaced, facing: Facing(45.0 * F64(rng.below(8))) }
+    else => Window { ..unfaced, facing }
+  }
 }

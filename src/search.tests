@@ -1,5 +1,5 @@
 import ./model
-import ./sample_sites { lot, random_site, sample, three_cells, window }
+import ./sample_sites { lot, random_sites, sample, three_cells, window }
 import ./site { Site }
 import ./sunshine { verify }
 
@@ -13,7 +13,7 @@ test "the cheapest rays are the ones that stay open" {
 }
 
 test "a design keeps the rules, and one more story anywhere would break them" (seed: Int) {
-  site = random_site(seed)
+  site = each(random_sites(seed))
   stories = design(site)
   expect verify(site, stories) is not none
   for cell in 0..stories.size {
@@ -40,6 +40,6 @@ test "two windows share one gap, though each has a cheaper one of its own" {
 }
 
 test "on a small lot, no design is larger than the one that's found" (seed: Int) {
-  site = random_site(seed)
+  site = each(random_sites(seed))
   expect design(site).sum() == model.largest_total(site)
 }

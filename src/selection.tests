@@ -1,7 +1,7 @@
-import ./sample_sites { random_site }
+import ./sample_sites { random_sites }
 
 test "the heights are always the lowest caps of the open corridors" (seed: Int, picks: List<u8>) {
-  problem = Problem(random_site(seed))
+  problem = Problem(each(random_sites(seed)))
   if problem.corridors.is_empty() { return }
 
   var selection = Selection(problem)

@@ -1,4 +1,5 @@
-import ./sample_sites { house, lot, sample, three_cells, window }
+import ./model
+import ./sample_sites { house, lot, random_sites, sample, three_cells, window }
 import ./sun { Facing }
 
 // The first window's sunny samples before and after, or none if the design is refused.
@@ -38,4 +39,19 @@ test "no light leaks along the seam between two cells" {
 test "the lot's first row is at the top of the plan" {
   expect lot(2, [9, 9, 9, 9]).blocks([1, 2, 3, 0])
     == [house(0, 10, 10), house(10, 10, 20), house(0, 0, 30), house(10, 0, 0)]
+}
+
+test "any design is judged and measured as the model has it" (seed: Int, pick: u16) {
+  site = each(random_sites(seed))
+  designs = model.every_design(site)
+  design = designs[Int(pick) % designs.size]
+  neighbors = model.neighbors(site)
+  verified = verify(site, design)
+  expect (verified is not none) == neighbors.all(neighbor => neighbor.accepts(design))
+  if verified is some(accepted) {
+    expect accepted.sunshine == neighbors.map(neighbor => Sunshine {
+      before: neighbor.before(),
+      after: neighbor.after(design),
+    })
+  }
 }
