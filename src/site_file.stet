@@ -3,7 +3,7 @@
 import json { Json }
 import time { Date }
 import ./geometry { Block, Footprint, Point, Span, max_length, steps_per_unit }
-import ./site { Lot, SampleCount, Site, Stories, Unit, Window }
+import ./site { Lot, SampleCount, Site, Stories, Unit, Window, is_in_range }
 import ./sun { Bearing, Facing, Hours, Latitude, SampleMinutes, Sky }
 
 pub data InvalidSite { reason: Text }
@@ -80,19 +80,23 @@ pub fn parse(source: [u8]) -> Site {
 }
 
 fn read_lot(entry: LotEntry) -> Lot {
-  lot = Lot {
-    cell_size: steps(entry.cell_size),
-    story_height: steps(entry.story_height),
-    columns: entry.max_stories[0].size,
-    max_stories: entry.max_stories.flat_map(row => row),
+  // Each limit goes to the cell in the row and column where the planner wrote it.
+  claim if succeeds {
+    result.max_stories.size == entry.max_stories.size * result.columns
+      and every row, limits in entry.max_stories {
+        result.max_stories[row * result.columns..(row + 1) * result.columns] == limits
+      }
   }
 
-  is_too_wide = max(lot.rows(), lot.columns) > max_length / lot.cell_size
-  if is_too_wide or lot.max_stories.any(stories => stories * lot.story_height > max_length) {
+  cell_size = steps(entry.cell_size)
+  story_height = steps(entry.story_height)
+  columns = entry.max_stories[0].size
+  max_stories = entry.max_stories.flat_map(row => row)
+  if not is_in_range(cell_size, story_height, columns, max_stories) {
     fail InvalidSite { reason: "the lot must be at most 1,000,000 wide, deep and high" }
   }
 
-  lot
+  Lot { cell_size, story_height, columns, max_stories }
 }
 
 // If a building that's to be torn down counted as existing, its shadow would excuse the new one's.

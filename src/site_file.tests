@@ -61,6 +61,10 @@ test "the lot has to be a rectangle whose lengths are in range" {
   too_large = "the lot must be at most 1,000,000 wide, deep and high"
   expect refusal(`[6, 7]`, `[6, 1000000000]`) == too_large
   expect refusal(`"cell_size": 5`, `"cell_size": 500001`) == too_large
+
+  // 312,500 stories of 3.2 are exactly 1,000,000 high.
+  expect refusal(`[6, 7]`, `[6, 312500]`) == "accepted"
+  expect refusal(`[6, 7]`, `[6, 312501]`) == too_large
 }
 
 test "a misspelled name isn't skipped" {

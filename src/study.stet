@@ -2,8 +2,8 @@
 import ./costs { Cost, with_costs }
 import ./problem { Problem }
 import ./search { Effort }
-import ./site { Site }
-import ./sunshine { Verified, is_protected, is_within_limits, verify }
+import ./site { Site, is_within_limits }
+import ./sunshine { Verified, is_protected, verify }
 
 pub data Study { design: Verified, costs: List<Cost> }
 

@@ -2,7 +2,7 @@
 // of how designs are found, so a mistake in the search can't hide a dark window.
 import parallel
 import ./geometry { Block, Ray, passes_through }
-import ./site { Lot, Site, Stories, Window }
+import ./site { Site, Stories, Window, is_within_limits }
 import ./sun { Sample }
 
 // The samples at which a window is sunny, without the new building and with it.
@@ -33,11 +33,6 @@ pub spec fn is_protected(site: Site, window: Window, new_building: [Block]) -> B
   before = sun_before(site, window).size
   after = sun_after(site, window, new_building).size
   if before >= window.required { after >= window.required } else { after == before }
-}
-
-pub spec fn is_within_limits(lot: Lot, stories: [Stories]) -> Bool {
-  stories.size == lot.max_stories.size
-    and every cell in 0..stories.size { stories[cell] <= lot.max_stories[cell] }
 }
 
 fn sees_sun(window: Window, sample: Sample, blocks: [Block]) -> Bool {
