@@ -3,7 +3,7 @@ import ./costs { Cost, with_costs }
 import ./problem { Problem }
 import ./search { Effort }
 import ./site { Site, is_within_limits }
-import ./sunshine { Verified, is_protected, verify }
+import ./sunshine { Verified, is_measured, is_protected, verify }
 
 pub data Study { design: Verified, costs: List<Cost> }
 
@@ -12,6 +12,16 @@ pub fn Study.new(site: Site, effort: Effort) -> Study {
   claim is_within_limits(site.lot, result.design.stories)
   claim every window in site.windows {
     is_protected(site, window, site.lot.blocks(result.design.stories))
+  }
+
+  // The report gets the sunshine of this site under these very heights.
+  claim is_measured(site, result.design.stories, result.design.sunshine)
+
+  // Nobody reads there that they're left with less than they're owed, or that they gained sun.
+  claim every index, sunshine in result.design.sunshine {
+    min(site.windows[index].required, sunshine.before.size)
+      <= sunshine.after.size
+      <= sunshine.before.size
   }
 
   problem = Problem(site)

@@ -35,6 +35,16 @@ pub spec fn is_protected(site: Site, window: Window, new_building: [Block]) -> B
   if before >= window.required { after >= window.required } else { after == before }
 }
 
+// Whether this is each window's sunshine, in order, without these heights and with them.
+pub spec fn is_measured(site: Site, stories: [Stories], sunshine: [Sunshine]) -> Bool {
+  is_within_limits(site.lot, stories)
+    and sunshine.size == site.windows.size
+    and every index, window in site.windows {
+      sunshine[index].before == sun_before(site, window)
+        and sunshine[index].after == sun_after(site, window, site.lot.blocks(stories))
+    }
+}
+
 fn sees_sun(window: Window, sample: Sample, blocks: [Block]) -> Bool {
   claim result == is_sunny(window, sample, blocks)
 
@@ -72,12 +82,7 @@ pub fn verify(site: Site, stories: [Stories]) -> Verified? {
 
   // The sunshine that's reported is what the design leaves.
   claim if result is some(design) {
-    design.stories == stories
-      and design.sunshine.size == site.windows.size
-      and every index, window in site.windows {
-        design.sunshine[index].before == sun_before(site, window)
-          and design.sunshine[index].after == sun_after(site, window, site.lot.blocks(stories))
-      }
+    design.stories == stories and is_measured(site, stories, design.sunshine)
   }
 
   // Nobody who has some sun, and is owed some, is left in the dark.
