@@ -1,12 +1,9 @@
-// Turns a site into the choice that has to be made: which rays to keep open. No geometry is left
-// after this.
-import parallel
-import ./geometry { Footprint, Ray }
-import ./site { Lot, Site, Stories, Window }
-import ./sunshine { spare_samples, sunny_samples }
+// Turns a site into the choice that has to be made: which rays to keep open.
+part proofs/problem
 
-// While a ray is open, this cell can have at most this many stories.
-pub data Cap { cell: Size, stories: Stories }
+import ./exposure { Cap, Exposure, fits_under, trace_site }
+import ./site { Site, Stories, is_within_limits }
+import ./sunshine { is_protected }
 
 // The space that a ray needs above the lot. It has a cap for each cell that could block the ray,
 // in the cells' order.
@@ -25,24 +22,36 @@ pub data Problem {
   crossings: List<List<Crossing>>,  // For each cell, with the lowest first.
 }
 
+// Whether a design leaves this window as many clear corridors as it needs.
+pub spec fn Problem.is_met(self, window: Int, stories: [Stories]) -> Bool {
+  opaque
+  @demands.get(window) is some(demand)
+    and demand.first <= demand.end <= @corridors.size
+    and @corridors[demand.first..demand.end].count(corridor => fits_under(stories, corridor.caps))
+      >= demand.needed
+}
+
 pub fn Problem.new(site: Site) -> Problem {
-  footprints = List.filled_by(site.lot.max_stories.size, cell => site.lot.footprint(cell))
-  traced = parallel.map(site.windows, window => trace_window(site, footprints, window))
-  var corridors = List<Corridor>(), demands = List<Demand>()
-  for window, (rays, needed) in take traced {
-    demands.push(Demand { first: corridors.size, end: corridors.size + rays.size, needed })
-    for caps in rays { corridors.push(Corridor { window, caps }) }
+  claim result.max_stories == site.lot.max_stories and result.demands.size == site.windows.size
+
+  // No cap is too tight or too loose: a design meets a demand exactly when it protects that window.
+  claim every stories: List<Stories> {
+    if is_within_limits(site.lot, stories) {
+      every index, window in site.windows {
+        result.is_met(index, stories) == is_protected(site, window, site.lot.blocks(stories))
+      }
+    }
   }
 
-  assemble(site.lot.max_stories, corridors, demands)
+  gather(site.lot.max_stories, trace_site(site))
 }
 
 // The same problem, with the other windows' requirements waived.
-pub fn Problem.protecting(self, is_protected: fn(Size) -> Bool) -> Problem {
+pub fn Problem.protecting(self, is_kept: fn(Size) -> Bool) -> Problem {
   var corridors = List<Corridor>(), demands = List<Demand>()
   for window, demand in @demands {
     first = corridors.size
-    needed = if is_protected(window) { demand.needed } else { 0 }
+    needed = if is_kept(window) { demand.needed } else { 0 }
     if needed > 0 { corridors.extend(@corridors[demand.first..demand.end]) }
     demands.push(Demand { first, end: corridors.size, needed })
   }
@@ -70,23 +79,32 @@ fn assemble(
   Problem { max_stories, corridors, demands, crossings }
 }
 
-// Returns the caps of each ray that the new building could take from a window, and how many of
-// those rays the window needs. A ray that an existing building blocks is never traced over the lot.
-fn trace_window(site: Site, footprints: [Footprint], window: Window) -> (List<List<Cap>>, Size) {
-  sunny = sunny_samples(window, site.samples, site.buildings)
-  var at_risk = sunny.map(sample => caps_of(window.ray(sample), site.lot, footprints))
-  at_risk.retain(caps => not caps.is_empty())
-  needed = at_risk.size - spare_samples(window, sunny.size)
-  if needed > 0 { (at_risk, needed) } else { ([], 0) }
-}
-
-fn caps_of(ray: Ray, lot: Lot, footprints: [Footprint]) -> List<Cap> {
-  var caps = List<Cap>()
-  for cell, footprint in footprints {
-    clearance = ray.clearance(footprint) else continue
-    stories = clearance / lot.story_height
-    if stories < lot.max_stories[cell] { caps.push(Cap { cell, stories }) }
+fn gather(max_stories: [Stories], exposures: [Exposure]) -> Problem {
+  claim result.max_stories == max_stories and result.demands.size == exposures.size
+  claim every stories: List<Stories> {
+    every window, exposure in exposures {
+      result.is_met(window, stories) == exposure.is_met(stories)
+    }
   }
 
-  caps
+  var corridors = List<Corridor>(), demands = List<Demand>()
+  for window, exposure in exposures {
+    invariant demands.size == window
+    invariant every done, demand in demands { is_listed(exposures[done], done, demand, corridors) }
+
+    first = corridors.size
+    corridors.append(exposure.rays.map(caps => Corridor { window, caps }))
+    demands.push(Demand { first, end: corridors.size, needed: exposure.needed })
+  }
+
+  problem = assemble(max_stories, corridors, demands)
+  prove every stories: List<Stories> {
+    every window, exposure in exposures {
+      problem.is_met(window, stories) == exposure.is_met(stories)
+    }
+  } by {
+    listing_keeps_the_demand(problem, exposure, window, stories)
+  }
+
+  problem
 }

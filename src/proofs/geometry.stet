@@ -9,7 +9,7 @@ spec fn is_too_tall(ray: Ray, footprint: Footprint, height: Int) -> Bool {
   ray.clearance(footprint) is some(clearance) and height > clearance
 }
 
-proof fn clearance_is_exact(ray: Ray, footprint: Footprint, height: Height) {
+pub proof fn clearance_is_exact(ray: Ray, footprint: Footprint, height: Height) {
   claim is_too_tall(ray, footprint, height) == passes_through(ray, footprint, height)
 
   if is_too_tall(ray, footprint, height) {

@@ -1,0 +1,116 @@
+// Why a window's caps allow just the designs that protect it.
+part of exposure
+
+spec fn Exposure.is_exact(self, lot: Lot, window: Window, sunny: [Sample]) -> Bool {
+  every stories: List<Stories> {
+    if is_within_limits(lot, stories) {
+      @is_met(stories) == keeps_enough(window, sunny, lot.blocks(stories))
+    }
+  }
+}
+
+spec fn keeps_enough(window: Window, sunny: [Sample], blocks: [Block]) -> Bool {
+  opaque
+  sunny.count(sample => is_sunny(window, sample, blocks)) >= min(window.required, sunny.size)
+}
+
+spec fn are_cells_of(footprints: [Footprint], lot: Lot) -> Bool {
+  footprints.size == lot.max_stories.size
+    and every cell, footprint in footprints { footprint == lot.footprint(cell) }
+}
+
+// The most stories that a cell can have under a ray, within its limit.
+spec fn room_under(ray: Ray, lot: Lot, cell: Size) -> Int {
+  opaque
+
+  require cell < lot.max_stories.size
+
+  clearance = ray.clearance(lot.footprint(cell)) else return lot.max_stories[cell]
+  min(clearance / lot.story_height, lot.max_stories[cell])
+}
+
+spec fn are_caps_of(caps: [Cap], ray: Ray, lot: Lot) -> Bool {
+  opaque
+  (every cap in caps {
+    cap.cell < lot.max_stories.size and cap.stories == room_under(ray, lot, cap.cell)
+  })
+    and every cell, limit in lot.max_stories {
+      room_under(ray, lot, cell) == limit or any cap in caps { cap.cell == cell }
+    }
+}
+
+proof fn room_is_exact(ray: Ray, lot: Lot, cell: Size, stories: Stories) {
+  require cell < lot.max_stories.size, stories <= lot.max_stories[cell]
+  claim passes_through(ray, lot.footprint(cell), stories * lot.story_height)
+    == (stories > room_under(ray, lot, cell))
+
+  clearance_is_exact(ray, lot.footprint(cell), stories * lot.story_height)
+}
+
+proof fn caps_are_exact(caps: [Cap], ray: Ray, lot: Lot, stories: [Stories]) {
+  require is_within_limits(lot, stories), are_caps_of(caps, ray, lot)
+  claim fits_under(stories, caps)
+    == every block in lot.blocks(stories) { not passes_through(ray, block.footprint, block.height) }
+
+  prove every cell, block in lot.blocks(stories) {
+    passes_through(ray, block.footprint, block.height)
+      == (stories[cell] > room_under(ray, lot, cell))
+  } by {
+    room_is_exact(ray, lot, cell, stories[cell])
+  }
+}
+
+proof fn clear_rays_are_sunny(
+  traced: [List<Cap>],
+  lot: Lot,
+  window: Window,
+  sunny: [Sample],
+  stories: [Stories],
+  blocks: [Block],
+) {
+  require is_within_limits(lot, stories), blocks == lot.blocks(stories), traced.size == sunny.size
+  require every sample in sunny { is_sunny(window, sample, []) }
+  require every index, caps in traced { are_caps_of(caps, window.ray(sunny[index]), lot) }
+  claim traced.count(caps => fits_under(stories, caps))
+    == sunny.count(sample => is_sunny(window, sample, blocks))
+
+  prove every index, caps in traced {
+    fits_under(stories, caps) == is_sunny(window, sunny[index], blocks)
+  } by {
+    caps_are_exact(caps, window.ray(sunny[index]), lot, stories)
+  }
+}
+
+proof fn uncapped_rays_are_clear(traced: [List<Cap>], stories: [Stories]) {
+  spec at_risk = traced.filter(caps => not caps.is_empty())
+  claim at_risk.size - at_risk.count(caps => fits_under(stories, caps))
+    == traced.size - traced.count(caps => fits_under(stories, caps))
+}
+
+// A window is left enough exactly when the rays at risk that it loses are no more than it can
+// spare.
+proof fn spare_rays_decide(traced: [List<Cap>], lot: Lot, window: Window, sunny: [Sample]) {
+  require traced.size == sunny.size, every sample in sunny { is_sunny(window, sample, []) }
+  require every index, caps in traced { are_caps_of(caps, window.ray(sunny[index]), lot) }
+
+  spec at_risk = traced.filter(caps => not caps.is_empty())
+  spec needed = at_risk.size - max(sunny.size - window.required, 0)
+  claim every stories: List<Stories> {
+    if is_within_limits(lot, stories) {
+      (at_risk.count(caps => fits_under(stories, caps)) >= needed)
+        == keeps_enough(window, sunny, lot.blocks(stories))
+    }
+  } by {
+    clear_rays_are_sunny(traced, lot, window, sunny, stories, lot.blocks(stories))
+    uncapped_rays_are_clear(traced, stories)
+  }
+}
+
+proof fn enough_means_protected(site: Site, blocks: [Block]) {
+  claim every window in site.windows {
+    keeps_enough(window, sun_before(site, window), blocks) == is_protected(site, window, blocks)
+  } by {
+    // The search is slow without this.
+    filter_is(sun_before(site, window), sample => is_sunny(window, sample, blocks))
+  }
+}
