@@ -15,6 +15,20 @@ pub data Cap { cell: Size, stories: Stories }
 // the window needs.
 pub data Exposure { rays: List<List<Cap>>, needed: Size }
 
+// A ray's caps are in the cells' order, and each is below its cell's limit.
+pub spec fn are_well_formed(caps: [Cap], max_stories: [Stories]) -> Bool {
+  opaque
+  every index, cap in caps {
+    cap.cell < max_stories.size
+      and cap.stories < max_stories[cap.cell]
+      and every earlier in 0..index { caps[earlier].cell < cap.cell }
+  }
+}
+
+pub spec fn Exposure.is_well_formed(self, max_stories: [Stories]) -> Bool {
+  @needed <= @rays.size and every caps in @rays { are_well_formed(caps, max_stories) }
+}
+
 pub spec fn fits_under(stories: [Stories], caps: [Cap]) -> Bool {
   opaque
   every cap in caps { cap.cell < stories.size and stories[cap.cell] <= cap.stories }
@@ -27,6 +41,7 @@ pub spec fn Exposure.is_met(self, stories: [Stories]) -> Bool {
 
 pub fn trace_site(site: Site) -> List<Exposure> {
   claim result.size == site.windows.size
+  claim every exposure in result { exposure.is_well_formed(site.lot.max_stories) }
   claim every stories: List<Stories> {
     if is_within_limits(site.lot, stories) {
       every index, window in site.windows {
@@ -56,6 +71,7 @@ fn trace_windows(lot: Lot, windows: [Window], sunny: [List<Sample>]) -> List<Exp
   }
 
   claim result.size == windows.size
+  claim every exposure in result { exposure.is_well_formed(lot.max_stories) }
   claim every index, exposure in result { exposure.is_exact(lot, windows[index], sunny[index]) }
 
   footprints = List.filled_by(lot.max_stories.size, cell => lot.footprint(cell))
@@ -68,6 +84,7 @@ fn trace_windows(lot: Lot, windows: [Window], sunny: [List<Sample>]) -> List<Exp
 fn trace_window(lot: Lot, footprints: [Footprint], window: Window, sunny: [Sample]) -> Exposure {
   proved require are_cells_of(footprints, lot)
   proved require every sample in sunny { is_sunny(window, sample, []) }
+  claim result.is_well_formed(lot.max_stories)
   claim result.is_exact(lot, window, sunny)
 
   var at_risk = sunny.map(sample => caps_of(window.ray(sample), lot, footprints))
@@ -79,10 +96,12 @@ fn trace_window(lot: Lot, footprints: [Footprint], window: Window, sunny: [Sampl
 
 fn caps_of(ray: Ray, lot: Lot, footprints: [Footprint]) -> List<Cap> {
   proved require are_cells_of(footprints, lot)
+  claim are_well_formed(result, lot.max_stories)
   claim are_caps_of(result, ray, lot)
 
   var caps = List<Cap>()
   for cell, footprint in footprints {
+    invariant are_well_formed(caps, lot.max_stories)
     invariant every cap in caps {
       cap.cell < cell and cap.stories == room_under(ray, lot, cap.cell)
     }

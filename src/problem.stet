@@ -1,7 +1,7 @@
 // Turns a site into the choice that has to be made: which rays to keep open.
 part proofs/problem
 
-import ./exposure { Cap, Exposure, fits_under, trace_site }
+import ./exposure { Cap, Exposure, are_well_formed, fits_under, trace_site }
 import ./site { Site, Stories, is_within_limits }
 import ./sunshine { is_protected }
 
@@ -15,12 +15,18 @@ pub data Demand { first: Size, end: Size, needed: Size }
 // A cap, as its cell sees it.
 pub data Crossing { corridor: Size, stories: Stories }
 
-pub data Problem {
-  max_stories: List<Stories>,
-  corridors: List<Corridor>,
-  demands: List<Demand>,            // One for each window.
-  crossings: List<List<Crossing>>,  // For each cell, with the lowest first.
+pub type Problem {
+  pub readonly max_stories: List<Stories>,
+  pub readonly corridors: List<Corridor>,
+  pub readonly demands: List<Demand>,            // One for each window.
+  pub readonly crossings: List<List<Crossing>>,  // For each cell, with the lowest first.
 }
+  claim every corridor in @corridors { are_well_formed(corridor.caps, @max_stories) }
+  claim are_grouped(@corridors, @demands)
+  claim @crossings.size == @max_stories.size
+  claim every cell, crossings in @crossings {
+    are_crossings_of(crossings, cell, @corridors) and is_lowest_first(crossings)
+  }
 
 // Whether a design leaves this window as many clear corridors as it needs.
 pub spec fn Problem.is_met(self, window: Int, stories: [Stories]) -> Bool {
@@ -47,39 +53,40 @@ pub fn Problem.new(site: Site) -> Problem {
 }
 
 // The same problem, with the other windows' requirements waived.
-pub fn Problem.protecting(self, is_kept: fn(Size) -> Bool) -> Problem {
-  var corridors = List<Corridor>(), demands = List<Demand>()
-  for window, demand in @demands {
-    first = corridors.size
-    needed = if is_kept(window) { demand.needed } else { 0 }
-    if needed > 0 { corridors.extend(@corridors[demand.first..demand.end]) }
-    demands.push(Demand { first, end: corridors.size, needed })
-  }
-
-  assemble(@max_stories, corridors, demands)
-}
-
-pub fn Corridor.clears(self, stories: [Stories]) -> Bool {
-  @caps.all(cap => stories[cap.cell] <= cap.stories)
-}
-
-fn assemble(
-  max_stories: [Stories],
-  take corridors: List<Corridor>,
-  take demands: List<Demand>,
-) -> Problem {
-  var crossings = List.filled(max_stories.size, List<Crossing>())
-  for index, corridor in corridors {
-    for cap in corridor.caps {
-      crossings[cap.cell].push(Crossing { corridor: index, stories: cap.stories })
+pub fn Problem.protecting(self, is_kept: pure fn(Size) -> Bool) -> Problem {
+  claim result.max_stories == @max_stories and result.demands.size == @demands.size
+  claim every stories: List<Stories> {
+    every window in 0..@demands.size {
+      result.is_met(window, stories) == (@is_met(window, stories) or not is_kept(window))
     }
   }
 
-  for edit over_cell in crossings { over_cell.sort_by_int(crossing => crossing.stories) }
-  Problem { max_stories, corridors, demands, crossings }
+  exposures = List.filled_by(@demands.size, window => {
+    if is_kept(window) { @exposure(window) } else { Exposure { rays: [], needed: 0 } }
+  })
+
+  gather(@max_stories, exposures)
+}
+
+fn Problem.exposure(self, window: Size) -> Exposure {
+  require window < @demands.size
+  claim result.is_well_formed(@max_stories)
+  claim every stories: List<Stories> { result.is_met(stories) == @is_met(window, stories) } by {
+    listing_keeps_the_demand(self, result, window, stories)
+  }
+
+  Demand { first, end, needed } = @demands[window]
+  Exposure { rays: @corridors[first..end].map(corridor => corridor.caps), needed }
+}
+
+pub fn Corridor.clears(self, stories: [Stories]) -> Bool {
+  claim result == fits_under(stories, @caps)
+
+  @caps.all(cap => stories[cap.cell] <= cap.stories)
 }
 
 fn gather(max_stories: [Stories], exposures: [Exposure]) -> Problem {
+  proved require every exposure in exposures { exposure.is_well_formed(max_stories) }
   claim result.max_stories == max_stories and result.demands.size == exposures.size
   claim every stories: List<Stories> {
     every window, exposure in exposures {
@@ -89,7 +96,8 @@ fn gather(max_stories: [Stories], exposures: [Exposure]) -> Problem {
 
   var corridors = List<Corridor>(), demands = List<Demand>()
   for window, exposure in exposures {
-    invariant demands.size == window
+    invariant demands.size == window and are_grouped(corridors, demands)
+    invariant every corridor in corridors { are_well_formed(corridor.caps, max_stories) }
     invariant every done, demand in demands { is_listed(exposures[done], done, demand, corridors) }
 
     first = corridors.size
@@ -97,7 +105,8 @@ fn gather(max_stories: [Stories], exposures: [Exposure]) -> Problem {
     demands.push(Demand { first, end: corridors.size, needed: exposure.needed })
   }
 
-  problem = assemble(max_stories, corridors, demands)
+  crossings = crossings_by_cell(max_stories, corridors)
+  problem = Problem { max_stories, corridors, demands, crossings }
   prove every stories: List<Stories> {
     every window, exposure in exposures {
       problem.is_met(window, stories) == exposure.is_met(stories)
@@ -107,4 +116,60 @@ fn gather(max_stories: [Stories], exposures: [Exposure]) -> Problem {
   }
 
   problem
+}
+
+fn crossings_by_cell(max_stories: [Stories], corridors: [Corridor]) -> List<List<Crossing>> {
+  proved require every corridor in corridors { are_well_formed(corridor.caps, max_stories) }
+  claim result.size == max_stories.size
+  claim every cell, over_cell in result {
+    are_crossings_of(over_cell, cell, corridors) and is_lowest_first(over_cell)
+  }
+
+  var crossings = List.filled(max_stories.size, List<Crossing>())
+  for index, corridor in corridors {
+    invariant crossings.size == max_stories.size
+    invariant every cell, over_cell in crossings {
+      are_crossings_of(over_cell, cell, corridors[..index])
+    }
+
+    spec before = crossings
+    add_crossings(edit crossings, index, corridor.caps)
+    prove every cell, over_cell in crossings {
+      are_crossings_of(over_cell, cell, corridors[..index + 1])
+    } by {
+      one_more_corridor(before[cell], over_cell, cell, corridors, index)
+    }
+  }
+
+  for cell in 0..crossings.size {
+    invariant crossings.size == max_stories.size
+    invariant every other, over_cell in crossings { are_crossings_of(over_cell, other, corridors) }
+    invariant every done in 0..cell { is_lowest_first(crossings[done]) }
+
+    spec before = crossings[cell]
+    crossings[cell].sort_by_int(crossing => crossing.stories)
+    proof order_is_ignored(before, crossings[cell], cell, corridors)
+  }
+
+  crossings
+}
+
+fn add_crossings(edit crossings: List<List<Crossing>>, corridor: Size, caps: [Cap]) {
+  proved require every index, cap in caps {
+    every earlier in 0..index { caps[earlier].cell < cap.cell }
+  }
+
+  claim crossings.size == old crossings.size
+  claim every cell, over_cell in crossings {
+    is_extended((old crossings)[cell], over_cell, cell, corridor, caps)
+  }
+
+  for index, cap in caps {
+    invariant crossings.size == old crossings.size
+    invariant every cell, over_cell in crossings {
+      is_extended((old crossings)[cell], over_cell, cell, corridor, caps[..index])
+    }
+
+    crossings[cap.cell].push(Crossing { corridor, stories: cap.stories })
+  }
 }
