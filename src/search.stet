@@ -9,6 +9,7 @@ import random { Rng }
 import ./problem { Problem }
 import ./selection { Selection }
 import ./site { Stories }
+import ./top_up { topped_up }
 
 // How many times longer than usual to search.
 pub type Effort = Int where 1 <= it <= 1_000_000
@@ -158,35 +159,4 @@ fn Annealer.cheapest(edit self, window: Size, is_evicted: Bool) -> Size? {
   }
 
   best
-}
-
-// Raises each cell in turn as far as the windows can spare. Raising a cell never gives a window
-// more sun, so after one pass no cell can take another story.
-fn topped_up(problem: Problem, take stories: List<Stories>) -> List<Stories> {
-  var is_clear = problem.corridors.map(corridor => corridor.clears(stories))
-  var spare = problem.demands.map(demand => {
-    is_clear[demand.first..demand.end].count(clear => clear) - demand.needed
-  })
-
-  for cell, crossings in problem.crossings {
-    clear = crossings.filter(crossing => is_clear[crossing.corridor])
-    var lost = List.filled(spare.size, 0)
-    stories[cell] = problem.max_stories[cell]
-    for crossing in clear {
-      window = problem.corridors[crossing.corridor].window
-      lost[window] += 1
-      if lost[window] > spare[window] {
-        stories[cell] = crossing.stories
-        break
-      }
-    }
-
-    for crossing in clear {
-      if crossing.stories >= stories[cell] { break }
-      is_clear[crossing.corridor] = false
-      spare[problem.corridors[crossing.corridor].window] -= 1
-    }
-  }
-
-  stories
 }

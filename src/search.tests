@@ -23,11 +23,6 @@ test "a design keeps the rules, and one more story anywhere would break them" (s
   }
 }
 
-test "topping up spends the sun that windows can spare" {
-  expect topped_up(Problem(three_cells(2)), [0, 0, 0]) == [5, 4, 2]
-  expect topped_up(Problem(three_cells(2)), [0, 0, 3]) == [1, 4, 5]
-}
-
 test "two windows share one gap, though each has a cheaper one of its own" {
   site = Site {
     ..three_cells(1),

@@ -1,0 +1,260 @@
+// Why no cell can take another story after one pass.
+part of top_up
+
+// How many more of a window's corridors are clear than it needs.
+spec fn surplus(demand: Demand, is_clear: [Bool]) -> Int {
+  opaque
+
+  require demand.first <= demand.end <= is_clear.size
+
+  is_clear[demand.first..demand.end].count(clear => clear) - demand.needed
+}
+
+spec fn Ledger.adds_up(self, problem: Problem) -> Bool {
+  @is_clear.size == problem.corridors.size
+    and @spare.size == problem.demands.size
+    and every window, demand in problem.demands { @spare[window] == surplus(demand, @is_clear) }
+}
+
+spec fn Ledger.describes(self, problem: Problem, stories: [Stories]) -> Bool {
+  marks_clear(@is_clear, problem, stories)
+}
+
+spec fn marks_clear(is_clear: [Bool], problem: Problem, stories: [Stories]) -> Bool {
+  opaque
+  is_clear.size == problem.corridors.size and every index, corridor in problem.corridors {
+    is_clear[index] == fits_under(stories, corridor.caps)
+  }
+}
+
+// The corridors that stay clear if a cell rises to this height.
+spec fn left_clear(problem: Problem, is_clear: [Bool], cell: Int, height: Int) -> [Bool] {
+  opaque
+
+  require 0 <= cell < problem.max_stories.size
+  claim result.size == is_clear.size
+  claim every index, clear in is_clear {
+    result[index] == (clear and not is_below(problem.crossings[cell], index, height))
+  }
+
+  range_list(0, is_clear.size).map(
+    index => is_clear.get(index) == true and not is_below(problem.crossings[cell], index, height)
+  )
+}
+
+spec fn is_below(crossings: [Crossing], corridor: Int, height: Int) -> Bool {
+  any crossing in crossings { crossing.corridor == corridor and crossing.stories < height }
+}
+
+// Whether a clear corridor crosses the cell at this height, and going higher leaves a window short.
+spec fn Ledger.is_overspent_above(self, problem: Problem, cell: Int, height: Int) -> Bool {
+  opaque
+
+  require 0 <= cell < problem.max_stories.size, @is_clear.size == problem.corridors.size
+
+  (any crossing in problem.crossings[cell] {
+    crossing.stories == height and @is_clear.get(crossing.corridor) == true
+  })
+    and any demand in problem.demands {
+      surplus(demand, left_clear(problem, @is_clear, cell, height + 1)) < 0
+    }
+}
+
+// Whether `left` is `is_clear` without the corridors of these crossings.
+spec fn is_without(left: [Bool], is_clear: [Bool], blocked: [Crossing]) -> Bool {
+  left.size == is_clear.size and every index, clear in is_clear {
+    left[index] == (clear and every crossing in blocked { crossing.corridor != index })
+  }
+}
+
+proof fn one_more_crossing(
+  problem: Problem,
+  cell: Size,
+  index: Size,
+  left: [Bool],
+  is_clear: [Bool],
+) {
+  require cell < problem.max_stories.size, is_clear.size == problem.corridors.size
+  require index < problem.crossings[cell].size,
+    is_without(left, is_clear, problem.crossings[cell][..index])
+
+  spec corridor = problem.crossings[cell][index].corridor
+  claim corridor < is_clear.size and left[corridor] == is_clear[corridor]
+  claim is_without(
+    left.with_item_at(corridor, false),
+    is_clear,
+    problem.crossings[cell][..index + 1],
+  )
+}
+
+proof fn one_less_clear(problem: Problem, is_clear: [Bool], corridor: Size) {
+  require is_clear.size == problem.corridors.size, corridor < is_clear.size, is_clear[corridor]
+  claim every window, demand in problem.demands {
+    surplus(demand, is_clear.with_item_at(corridor, false))
+      == surplus(demand, is_clear) - Int(window == problem.corridors[corridor].window)
+  }
+}
+
+proof fn all_below_are_blocked(
+  problem: Problem,
+  cell: Size,
+  count: Size,
+  height: Int,
+  left: [Bool],
+  is_clear: [Bool],
+) {
+  require cell < problem.max_stories.size, count <= problem.crossings[cell].size
+  require every done in 0..count { problem.crossings[cell][done].stories < height }
+  require count == problem.crossings[cell].size or problem.crossings[cell][count].stories >= height
+  require is_without(left, is_clear, problem.crossings[cell][..count])
+  claim left == left_clear(problem, is_clear, cell, height)
+}
+
+proof fn fewer_clear(demand: Demand, fewer: [Bool], more: [Bool]) {
+  require demand.first <= demand.end <= fewer.size, fewer.size == more.size
+  require every index, clear in fewer { more[index] or not clear }
+  claim surplus(demand, fewer) <= surplus(demand, more)
+
+  prove every end in demand.first..demand.end + 1 {
+    fewer[demand.first..end].count(clear => clear) <= more[demand.first..end].count(clear => clear)
+  }
+}
+
+// The crossings are in order, so a cell that blocked this one would block all those before it too.
+proof fn one_too_many(
+  problem: Problem,
+  ledger: Ledger,
+  cell: Size,
+  index: Size,
+  left: [Bool],
+  window: Size,
+) {
+  require cell < problem.max_stories.size, index < problem.crossings[cell].size
+  require ledger.is_clear.size == problem.corridors.size
+  require ledger.is_clear.get(problem.crossings[cell][index].corridor) == true
+  require is_without(left, ledger.is_clear, problem.crossings[cell][..index + 1])
+  require window < problem.demands.size, surplus(problem.demands[window], left) < 0
+  claim ledger.is_overspent_above(problem, cell, problem.crossings[cell][index].stories)
+
+  height = problem.crossings[cell][index].stories + 1
+  fewer_clear(problem.demands[window], left_clear(problem, ledger.is_clear, cell, height), left)
+}
+
+proof fn surplus_decides(problem: Problem, is_clear: [Bool], stories: [Stories], window: Size) {
+  require window < problem.demands.size, marks_clear(is_clear, problem, stories)
+  claim problem.is_met(window, stories) == (surplus(problem.demands[window], is_clear) >= 0)
+
+  Demand { first, end, .. } = problem.demands[window]
+  prove is_clear[first..end]
+    == problem.corridors[first..end].map(corridor => fits_under(stories, corridor.caps))
+}
+
+proof fn raising_blocks_those_below(
+  problem: Problem,
+  is_clear: [Bool],
+  stories: [Stories],
+  cell: Size,
+  height: Stories,
+) {
+  require cell < stories.size, stories.size == problem.max_stories.size
+  require height >= min(stories[cell], problem.max_stories[cell]),
+    marks_clear(is_clear, problem, stories)
+  claim marks_clear(
+    left_clear(problem, is_clear, cell, height),
+    problem,
+    stories.with_item_at(cell, height),
+  )
+
+  prove are_crossings_of(problem.crossings[cell], cell, problem.corridors)
+  prove every index, corridor in problem.corridors {
+    is_below(problem.crossings[cell], index, height)
+      == any cap in corridor.caps { cap.cell == cell and cap.stories < height }
+  }
+}
+
+// A height that's over its cell's limit blocks no more than the limit does.
+proof fn taller_never_helps(problem: Problem, lower: [Stories], taller: [Stories]) {
+  require lower.size == taller.size, taller.size == problem.max_stories.size
+  require every cell, limit in problem.max_stories { taller[cell] >= min(lower[cell], limit) }
+  claim every window in 0..problem.demands.size {
+    problem.is_met(window, lower) or not problem.is_met(window, taller)
+  }
+
+  prove every corridor in problem.corridors {
+    fits_under(lower, corridor.caps) or not fits_under(taller, corridor.caps)
+  }
+}
+
+proof fn stays_stuck(
+  problem: Problem,
+  stories: [Stories],
+  done: Size,
+  cell: Size,
+  height: Stories,
+) {
+  require done < cell < stories.size, stories.size == problem.max_stories.size
+  require height >= min(stories[cell], problem.max_stories[cell]), is_stuck(problem, stories, done)
+  claim is_stuck(problem, stories.with_item_at(cell, height), done)
+
+  if stories[done] < problem.max_stories[done] {
+    next = stories[done] + 1
+    taller_never_helps(
+      problem,
+      stories.with_item_at(done, next),
+      stories.with_item_at(cell, height).with_item_at(done, next),
+    )
+  }
+}
+
+proof fn overspent_means_stuck(
+  problem: Problem,
+  ledger: Ledger,
+  stories: [Stories],
+  cell: Size,
+  height: Stories,
+) {
+  require cell < stories.size, stories.size == problem.max_stories.size
+  require ledger.describes(problem, stories), ledger.is_overspent_above(problem, cell, height)
+  claim stories[cell] <= height < problem.max_stories[cell]
+  claim is_stuck(problem, stories.with_item_at(cell, height), cell)
+
+  prove stories[cell] <= height < problem.max_stories[cell]
+
+  taller = stories.with_item_at(cell, height + 1)
+  left = left_clear(problem, ledger.is_clear, cell, height + 1)
+  raising_blocks_those_below(problem, ledger.is_clear, stories, cell, height + 1)
+  prove every window, demand in problem.demands {
+    problem.is_met(window, taller) == (surplus(demand, left) >= 0)
+  } by {
+    surplus_decides(problem, left, taller, window)
+  }
+
+  prove stories.with_item_at(cell, height).with_item_at(cell, height + 1) == taller
+}
+
+proof fn one_more_cell(
+  problem: Problem,
+  before: Ledger,
+  after: Ledger,
+  stories: [Stories],
+  cell: Size,
+  height: Stories,
+) {
+  require cell < stories.size,
+    stories.size == problem.max_stories.size,
+    before.describes(problem, stories)
+  require height == problem.max_stories[cell] or before.is_overspent_above(problem, cell, height)
+  require after.is_clear == left_clear(problem, before.is_clear, cell, height)
+  require every done in 0..cell { is_stuck(problem, stories, done) }
+  claim after.describes(problem, stories.with_item_at(cell, height))
+  claim every done in 0..cell + 1 { is_stuck(problem, stories.with_item_at(cell, height), done) }
+
+  if height != problem.max_stories[cell] {
+    overspent_means_stuck(problem, before, stories, cell, height)
+  }
+
+  raising_blocks_those_below(problem, before.is_clear, stories, cell, height)
+  prove every done in 0..cell { is_stuck(problem, stories.with_item_at(cell, height), done) } by {
+    stays_stuck(problem, stories, done, cell, height)
+  }
+}
