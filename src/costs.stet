@@ -3,6 +3,7 @@ import parallel
 import ./problem { Problem }
 import ./search { Effort, adapted_design }
 import ./site { Stories }
+import ./top_up { is_full }
 
 // A window by itself is a far easier problem, and a repair starts close to its answer.
 const waiver_steps = 10_000
@@ -21,7 +22,15 @@ pub data Costed { stories: List<Stories>, costs: List<Cost> }
 // Searching without a window sometimes turns up a larger design that suits that window too. Then
 // the gain wasn't the window's fault, so that design is adopted and the costs are found again.
 pub fn with_costs(problem: Problem, take stories: List<Stories>, effort: Effort) -> Costed {
+  // A design that's adopted is larger than the one that it replaces, and wastes no floor either.
+  claim result.stories == old stories
+    or (result.stories.sum() > (old stories).sum() and is_full(problem, result.stories))
+  claim result.costs.size == problem.demands.size
+
   loop {
+    invariant stories == old stories
+      or (stories.sum() > (old stories).sum() and is_full(problem, stories))
+
     trials = parallel.filled_by(problem.demands.size, window => {
       try_waiving(problem, stories, window, effort)
     })
@@ -38,6 +47,8 @@ pub fn with_costs(problem: Problem, take stories: List<Stories>, effort: Effort)
 data Trial { cost: Cost, restored: List<Stories> }
 
 fn try_waiving(problem: Problem, stories: [Stories], window: Size, effort: Effort) -> Trial {
+  claim result.restored == stories or is_full(problem, result.restored)
+
   if problem.demands[window].needed == 0 {
     return Trial { cost: Cost { if_waived: 0, alone: 0 }, restored: stories }
   }

@@ -35,3 +35,11 @@ test "on a small lot, the costs are exact" (seed: Int) {
 
   expect costed(site).costs == expected
 }
+
+test "a design that's adopted in place of an empty lot keeps the rules, and is full" (seed: Int) {
+  site = each(random_sites(seed))
+  if model.keeps_the_rules(site, site.lot.max_stories) { return }  // No window is waived.
+
+  empty = List.filled(site.lot.max_stories.size, Stories(0))
+  expect model.is_full_design(site, with_costs(Problem(site), empty, 1).stories)
+}

@@ -29,6 +29,25 @@ pub fn largest_total(site: Site) -> Int {
   allowed.map(design => design.sum()).max() else panic("an empty lot is always allowed")
 }
 
+pub fn keeps_the_rules(site: Site, design: [Stories]) -> Bool {
+  for cell, limit in site.lot.max_stories {
+    if design[cell] > limit { return false }
+  }
+
+  neighbors(site).all(neighbor => neighbor.accepts(design))
+}
+
+// Whether a design keeps the rules, and one more story on any cell would break them.
+pub fn is_full_design(site: Site, design: [Stories]) -> Bool {
+  for cell in 0..design.size {
+    var taller = copy design
+    taller[cell] += 1
+    if keeps_the_rules(site, taller) { return false }
+  }
+
+  keeps_the_rules(site, design)
+}
+
 pub fn Neighbor.before(self) -> List<Sample> { @sunny.map(path => path.sample) }
 
 pub fn Neighbor.after(self, design: [Stories]) -> List<Sample> {

@@ -37,17 +37,19 @@ pub spec fn Problem.is_met(self, window: Int, stories: [Stories]) -> Bool {
       >= demand.needed
 }
 
-pub fn Problem.new(site: Site) -> Problem {
-  claim result.max_stories == site.lot.max_stories and result.demands.size == site.windows.size
-
-  // No cap is too tight or too loose: a design meets a demand exactly when it protects that window.
-  claim every stories: List<Stories> {
-    if is_within_limits(site.lot, stories) {
-      every index, window in site.windows {
-        result.is_met(index, stories) == is_protected(site, window, site.lot.blocks(stories))
+// No cap is too tight or too loose: a design meets a demand exactly when it protects that window.
+pub spec fn Problem.stands_for(self, site: Site) -> Bool {
+  @max_stories == site.lot.max_stories
+    and @demands.size == site.windows.size
+    and every stories: List<Stories> {
+      not is_within_limits(site.lot, stories) or every index, window in site.windows {
+        @is_met(index, stories) == is_protected(site, window, site.lot.blocks(stories))
       }
     }
-  }
+}
+
+pub fn Problem.new(site: Site) -> Problem {
+  claim result.stands_for(site)
 
   gather(site.lot.max_stories, trace_site(site))
 }

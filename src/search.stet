@@ -9,7 +9,7 @@ import random { Rng }
 import ./problem { Problem }
 import ./selection { Selection }
 import ./site { Stories }
-import ./top_up { topped_up }
+import ./top_up { is_full, topped_up }
 
 // How many times longer than usual to search.
 pub type Effort = Int where 1 <= it <= 1_000_000
@@ -31,6 +31,8 @@ type Annealer {
 
 // The seeds are fixed, so the same site always gets the same design.
 pub fn largest_design(problem: Problem, effort: Effort) -> List<Stories> {
+  claim is_full(problem, result)
+
   steps = effort * (base_steps + steps_per_cell * problem.max_stories.size)
   designs = parallel.filled_by(runs, run => anneal(problem, problem.max_stories, steps, run))
   designs.max_by(stories => stories.sum()) else panic("there's at least one run")
@@ -39,10 +41,14 @@ pub fn largest_design(problem: Problem, effort: Effort) -> List<Stories> {
 // One more run, from a design that was made for a similar problem. If that design already
 // leaves every window enough, the result is at least as large.
 pub fn adapted_design(problem: Problem, start: [Stories], steps: Int) -> List<Stories> {
+  claim is_full(problem, result)
+
   anneal(problem, start, steps, runs)
 }
 
 fn anneal(problem: Problem, start: [Stories], steps: Int, run: Int) -> List<Stories> {
+  claim is_full(problem, result)
+
   var annealer = Annealer {
     problem,
     selection: Selection(problem),

@@ -1,11 +1,46 @@
 // Everything that's worked out for a site.
+part proofs/study
+
 import ./costs { Cost, with_costs }
+import ./exposure { only_sunny_rays_are_traced }
+import ./geometry { Block, passes_through }
 import ./problem { Problem }
 import ./search { Effort }
-import ./site { Site, is_within_limits }
-import ./sunshine { Verified, is_measured, is_protected, verify }
+import ./site { Site, Stories, Window, is_within_limits }
+import ./sunshine { Verified, is_measured, is_protected, is_sunny, sun_before, verify }
+import ./top_up { is_full, is_stuck }
 
 pub data Study { design: Verified, costs: List<Cost> }
+
+// Whether one more story on this cell would leave some window with less sun than it's owed.
+pub spec fn would_darken(site: Site, stories: [Stories], cell: Int) -> Bool {
+  opaque
+
+  require is_within_limits(site.lot, stories), 0 <= cell < stories.size
+  require stories[cell] < site.lot.max_stories[cell]
+
+  taller = site.lot.blocks(stories.with_item_at(cell, stories[cell] + 1))
+  any window in site.windows { not is_protected(site, window, taller) }
+}
+
+// Whether one more story on this cell would stop a ray that gets past every building, old and new.
+pub spec fn would_stop_real_sun(site: Site, stories: [Stories], cell: Int) -> Bool {
+  opaque
+
+  require is_within_limits(site.lot, stories), 0 <= cell < stories.size
+
+  any window in site.windows {
+    any sample in site.samples {
+      is_sunny(window, sample, site.buildings)
+        and is_sunny(window, sample, site.lot.blocks(stories))
+        and passes_through(
+          window.ray(sample),
+          site.lot.footprint(cell),
+          (stories[cell] + 1) * site.lot.story_height,
+        )
+    }
+  }
+}
 
 pub fn Study.new(site: Site, effort: Effort) -> Study {
   // The search isn't proved. These hold because its answer is verified on every run.
@@ -24,9 +59,30 @@ pub fn Study.new(site: Site, effort: Effort) -> Study {
       <= sunshine.before.size
   }
 
+  // No floor is given up for nothing, or for a ray that an existing building blocks.
+  claim every cell, count in result.design.stories {
+    if count < site.lot.max_stories[cell] {
+      would_darken(site, result.design.stories, cell)
+        and would_stop_real_sun(site, result.design.stories, cell)
+    }
+  }
+
   problem = Problem(site)
   found = with_costs(problem, search.largest_design(problem, effort), effort)
   design =
     verify(site, found.stories) else panic("the search returned a design that breaks the rules")
+  proof no_floor_is_wasted(site, problem, found.stories)
   Study { design, costs: found.costs }
+}
+
+// A ray that an existing building blocks never restricts the new one. Such rays can be added,
+// removed or pointed anywhere else, and the heights and the costs stay the same.
+pub proof fn blocked_rays_change_nothing(site: Site, other: Site, effort: Effort) {
+  require site.lot == other.lot, site.windows == other.windows
+  require every window in site.windows { sun_before(site, window) == sun_before(other, window) }
+  claim if Study(site, effort) returns study and Study(other, effort) returns again {
+    study.design.stories == again.design.stories and study.costs == again.costs
+  }
+
+  only_sunny_rays_are_traced(site, other)
 }

@@ -114,3 +114,11 @@ proof fn enough_means_protected(site: Site, blocks: [Block]) {
     filter_is(sun_before(site, window), sample => is_sunny(window, sample, blocks))
   }
 }
+
+pub proof fn only_sunny_rays_are_traced(site: Site, other: Site) {
+  require site.lot == other.lot, site.windows == other.windows
+  require every window in site.windows { sun_before(site, window) == sun_before(other, window) }
+  claim if trace_site(site) returns exposures and trace_site(other) returns again {
+    exposures == again
+  }
+}

@@ -1,0 +1,64 @@
+// Carries `is_full` from a site's Problem back to its windows and rays.
+part of study
+
+proof fn no_floor_is_wasted(site: Site, problem: Problem, stories: [Stories]) {
+  require is_within_limits(site.lot, stories)
+  require every window in site.windows { is_protected(site, window, site.lot.blocks(stories)) }
+  require problem.stands_for(site), is_full(problem, stories)
+  claim every cell, count in stories {
+    if count < site.lot.max_stories[cell] {
+      would_darken(site, stories, cell) and would_stop_real_sun(site, stories, cell)
+    }
+  } by {
+    stuck_means_darker(site, problem, stories, cell)
+    darker_means_real_sun(site, stories, cell)
+  }
+}
+
+proof fn stuck_means_darker(site: Site, problem: Problem, stories: [Stories], cell: Size) {
+  require is_within_limits(site.lot, stories),
+    cell < stories.size,
+    stories[cell] < site.lot.max_stories[cell]
+  require problem.stands_for(site), is_full(problem, stories)
+  claim would_darken(site, stories, cell)
+
+  prove is_stuck(problem, stories, cell)
+  prove is_within_limits(site.lot, stories.with_item_at(cell, stories[cell] + 1))
+}
+
+proof fn darker_means_real_sun(site: Site, stories: [Stories], cell: Size) {
+  require is_within_limits(site.lot, stories),
+    cell < stories.size,
+    stories[cell] < site.lot.max_stories[cell]
+  require every window in site.windows { is_protected(site, window, site.lot.blocks(stories)) }
+  require would_darken(site, stories, cell)
+  claim would_stop_real_sun(site, stories, cell)
+
+  lower = site.lot.blocks(stories)
+  taller = site.lot.blocks(stories.with_item_at(cell, stories[cell] + 1))
+  if site.windows.first_where(window => not is_protected(site, window, taller)) is some(darker) {
+    loses_a_sample(site, darker, lower, taller)
+    lost = sun_before(site, darker).first_where(
+      sample => is_sunny(darker, sample, lower) and not is_sunny(darker, sample, taller)
+    )
+    if lost is some(sample) {
+      prove site.samples.has(sample) and is_sunny(darker, sample, site.buildings)
+      prove every other, block in taller { other == cell or block == lower[other] }
+      prove passes_through(darker.ray(sample), taller[cell].footprint, taller[cell].height)
+    }
+  }
+}
+
+proof fn loses_a_sample(site: Site, window: Window, lower: [Block], taller: [Block]) {
+  require is_protected(site, window, lower), not is_protected(site, window, taller)
+
+  spec sunny = sun_before(site, window)
+  claim any sample in sunny {
+    is_sunny(window, sample, lower) and not is_sunny(window, sample, taller)
+  }
+
+  filter_is(sunny, sample => is_sunny(window, sample, lower))
+  filter_is(sunny, sample => is_sunny(window, sample, taller))
+  prove sunny.count(sample => is_sunny(window, sample, lower))
+    > sunny.count(sample => is_sunny(window, sample, taller))
+}
