@@ -3,7 +3,7 @@ import time { Date }
 import unicode { Align, format_table }
 import ./costs { Cost }
 import ./geometry { steps_per_unit }
-import ./site { Length, Site, Stories, Window }
+import ./site { Length, Lot, Site, Stories, Window }
 import ./study { Study }
 import ./sun { Sample }
 import ./sunshine { Sunshine }
@@ -25,18 +25,31 @@ fn area_section(site: Site, stories: [Stories]) -> Text {
 
 fn heights_section(site: Site, stories: [Stories]) -> Text {
   lot = site.lot
-  cells = List.filled_by(stories.size, cell => {
-    if lot.max_stories[cell] == 0 { "." } else { "{stories[cell]}" }
-  })
-
-  width = cells.map(cell => cell.size).max() else panic("a lot has a cell")
+  rows = height_rows(lot, stories)
+  width = rows.flat_map(row => row.map(label => label.size)).max() else panic("a lot has a cell")
   var text = "Allowed heights, in stories of {length(site, lot.story_height)}"
   text += " on cells of {length(site, lot.cell_size)}\n"
-  for row in cells.chunks(lot.columns) {
-    text += row.map(cell => cell.pad_start(width)).join("  ") + "\n"
+  for row in rows {
+    text += row.map(label => label.pad_start(width)).join("  ") + "\n"
   }
 
   text
+}
+
+fn height_rows(lot: Lot, stories: [Stories]) -> List<List<Text>> {
+  // These are the rows and columns that `cells_lie_as_printed` places on the plan.
+  claim result.size == lot.rows()
+  claim every row, labels in result {
+    labels.size == lot.columns and every column, label in labels {
+      cell = row * lot.columns + column
+      if lot.max_stories[cell] == 0 { label == "." } else { label.to_int() == stories[cell] }
+    }
+  }
+
+  List.filled_by(lot.rows(), row => List.filled_by(lot.columns, column => {
+    cell = row * lot.columns + column
+    if lot.max_stories[cell] == 0 { "." } else { "{stories[cell]}" }
+  }))
 }
 
 fn sunshine_section(site: Site, sunshine: [Sunshine]) -> Text {

@@ -1,4 +1,5 @@
-import ./sample_sites { three_cells, window }
+import ./model
+import ./sample_sites { random_sites, three_cells, window }
 
 fn site_in_feet(names: [Str]) -> Site {
   var site = three_cells(0)
@@ -40,4 +41,46 @@ test "a window that keeps its count is still flagged if it loses all the sun of 
     == "loses a whole day's sun"
   expect remark(site, site.windows[0], Sunshine { before: [spring, spring], after: [spring] })
     is none
+}
+
+fn read_heights(section: Str, lot: Lot) -> List<Stories> {
+  rows = section.lines()[1..].map(line => line.words().map(label => {
+    Stories(if label == "." { 0 } else { label.to_int() else panic("a height is a number") })
+  }))
+
+  expect rows.all(row => row.size == lot.columns)
+    and rows.size * lot.columns == lot.max_stories.size
+  rows.flat_map(row => row)
+}
+
+test "the model accepts the printed heights, and finds the printed sunshine" (seed: Int) {
+  site = each(random_sites(seed))
+  text = report(site, Study(site, 1))
+  sections = text.split_text("\n\n").list()
+  stories = read_heights(sections[1], site.lot)
+  expect model.is_full_design(site, stories)
+
+  rows = sections[2].lines()[2..].map(line => line.words().list().join(" "))
+  expect rows.size == site.windows.size
+  for index, neighbor in model.neighbors(site) {
+    Window { name, required, .. } = site.windows[index]
+    (before, after) = (neighbor.before(), neighbor.after(stories))
+    var expected = "{name} {required} {before.size} {after.size}", loses_a_day = false
+    for date in site.dates {
+      had = before.count(sample => sample.date == date)
+      kept = after.count(sample => sample.date == date)
+      if site.dates.size > 1 { expected += " {kept} of {had}" }
+      if had > 0 and kept == 0 { loses_a_day = true }
+    }
+
+    if before.is_empty() {
+      expected += " has no sun now"
+    } else if before.size < required {
+      expected += " already below, loses none"
+    } else if loses_a_day {
+      expected += " loses a whole day's sun"
+    }
+
+    expect rows[index] == expected
+  }
 }
