@@ -38,10 +38,41 @@ pub fn Footprint.overlaps(self, other: Footprint) -> Bool {
     and other.y.low < @y.high
 }
 
-// A point on a wall or on the roof isn't enclosed.
-pub fn Block.encloses(self, point: Point) -> Bool {
+// Whether the block fills the space just beside a point, on one diagonal of the plan.
+fn Block.fills_beside(self, point: Point, is_right: Bool, is_up: Bool) -> Bool {
   Footprint { x, y } = @footprint
-  x.low < point.x < x.high and y.low < point.y < y.high and point.z < @height
+  x.low < point.x + Int(is_right) <= x.high
+    and y.low < point.y + Int(is_up) <= y.high
+    and point.z < @height
+}
+
+// The positions of the blocks that shut a point in, alone or together. There are none if it's on a
+// roof or an outside wall.
+pub fn enclosing(blocks: [Block], point: Point) -> List<Size> {
+  claim result.is_empty() == is_in_the_open(point, blocks)
+
+  var around = List<Size>()
+  for (is_right, is_up) in [(false, false), (false, true), (true, false), (true, true)] {
+    index = blocks.find_where(block => block.fills_beside(point, is_right, is_up)) else return []
+    around.push_unique(index)
+  }
+
+  around
+}
+
+// Whether one of the four squares of one step that meet at a point has no block at its height.
+pub spec fn is_in_the_open(point: Point, blocks: [Block]) -> Bool {
+  is_free(point.x - 1, point.y - 1, point.z, blocks)
+    or is_free(point.x - 1, point.y, point.z, blocks)
+    or is_free(point.x, point.y - 1, point.z, blocks)
+    or is_free(point.x, point.y, point.z, blocks)
+}
+
+spec fn is_free(left: Int, bottom: Int, z: Int, blocks: [Block]) -> Bool {
+  not any block in blocks {
+    Footprint { x, y } = block.footprint
+    x.low <= left < x.high and y.low <= bottom < y.high and z < block.height
+  }
 }
 
 // How far along a ray a point is, as a multiple of its direction.

@@ -2,7 +2,7 @@
 // unprotected.
 import json { Json }
 import time { Date }
-import ./geometry { Block, Footprint, Point, Span, max_length, steps_per_unit }
+import ./geometry { Block, Footprint, Point, Span, enclosing, is_in_the_open, steps_per_unit }
 import ./site { Lot, SampleCount, Site, Stories, Unit, Window, is_in_range }
 import ./sun { Bearing, Facing, Hours, Latitude, SampleMinutes, Sky }
 
@@ -43,7 +43,22 @@ data WindowEntry {
   required_samples: SampleCount?,
 }
 
+// Whether a building stays off every cell that may be built on.
+spec fn leaves_room(building: Block, lot: Lot) -> Bool {
+  every cell, limit in lot.max_stories {
+    limit == 0 or not building.footprint.overlaps(lot.footprint(cell))
+  }
+}
+
 pub fn parse(source: [u8]) -> Site {
+  // No window loses its protection to a shadow that can't be real, or to a day that's counted
+  // twice.
+  claim if succeeds {
+    (every window in result.windows { is_in_the_open(window.position, result.buildings) })
+      and (every building in result.buildings { leaves_room(building, result.lot) })
+      and result.dates.all_distinct(date => date)
+  }
+
   file = json.decode_strict<SiteFile>(source) catch e { fail InvalidSite { reason: "{e}" } }
   if first_repeat(file.dates) is some(date) {
     fail InvalidSite { reason: "the date {date} is listed twice" }
@@ -67,7 +82,7 @@ pub fn parse(source: [u8]) -> Site {
 
   lot = read_lot(file.lot)
   buildings = file.buildings.map(entry => read_building(entry, lot))
-  windows = file.windows.map(entry => read_window(entry, file))
+  windows = file.windows.map(entry => read_window(entry, file, buildings))
   Site {
     unit: file.unit,
     lot,
@@ -101,6 +116,8 @@ fn read_lot(entry: LotEntry) -> Lot {
 
 // If a building that's to be torn down counted as existing, its shadow would excuse the new one's.
 fn read_building(entry: BuildingEntry, lot: Lot) -> Block {
+  claim if succeeds { leaves_room(result, lot) }
+
   block = entry.block()
   for cell, stories in lot.max_stories {
     if stories > 0 and block.footprint.overlaps(lot.footprint(cell)) {
@@ -114,11 +131,15 @@ fn read_building(entry: BuildingEntry, lot: Lot) -> Block {
 }
 
 // A window inside a building would have no sun, and so none to protect.
-fn read_window(entry: WindowEntry, file: SiteFile) -> Window {
+fn read_window(entry: WindowEntry, file: SiteFile, buildings: [Block]) -> Window {
+  claim if succeeds { is_in_the_open(result.position, buildings) }
+
   subject = "the window \"{entry.name}\""
   position = Point { x: steps(entry.x), y: steps(entry.y), z: steps(entry.z) }
-  if file.buildings.first_where(building => building.block().encloses(position)) is some(around) {
-    fail InvalidSite { reason: "{subject} is inside \"{around.name}\". Put it on the wall" }
+  around = enclosing(buildings, position).map(index => "\"{file.buildings[index].name}\"")
+  if not around.is_empty() {
+    wall = if around.size == 1 { "the wall" } else { "an outside wall" }
+    fail InvalidSite { reason: "{subject} is inside {around.join(" and ")}. Put it on {wall}" }
   }
 
   required = entry.required_samples
@@ -143,8 +164,13 @@ fn is_rectangle(rows: [List<Stories>]) -> Bool {
 }
 
 fn first_repeat<T: Key + Copy>(items: [T]) -> T? {
+  claim (result is none) == items.all_distinct(item => item)
+
   var seen = Set<T>()
-  for item in items {
+  for index, item in items {
+    invariant every other: T { seen.has(other) == items[..index].has(other) }
+    invariant items[..index].all_distinct(earlier => earlier)
+
     if seen.has(item) { return item }
     seen.add(item)
   }

@@ -93,6 +93,16 @@ test "a window can't be inside a building" {
     == `the window "A" is inside "Flats". Put it on the wall`
 }
 
+test "a window can't be in the seam between two boxes of one building" {
+  porch = `"height": 9}, {"name": "Porch", "x": [4, 6], "y": [18, 20], "height": 3}`
+  expect refusal(`"height": 9}`, porch)
+    == `the window "A" is inside "Porch" and "Flats". Put it on an outside wall`
+
+  // It's in the open at the porch's roof, or in the corner beside it.
+  expect refusal(`"height": 9}`, porch.replace(`3}`, `1.5}`)) == "accepted"
+  expect refusal(`"height": 9}`, porch.replace("[4, 6]", each("[4, 5]", "[5, 6]"))) == "accepted"
+}
+
 test "a building may touch the lot, and stand only on cells of 0 stories" {
   expect refusal(`[20, 30]`, `[10, 20]`) == "accepted"
   expect refusal(`[0, 10], "y": [20, 30]`, `[5, 10], "y": [5, 20]`) == "accepted"
