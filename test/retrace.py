@@ -1,0 +1,94 @@
+"""Runs the built program, $PROGRAM, on a site. Then it traces the printed heights again, in floating
+point and by other formulas, and compares the sunshine."""
+import json
+import os
+import subprocess
+from math import acos, asin, cos, radians, sin, tau
+
+DECLINATIONS = {"2027-03-20": -0.13922, "2027-12-21": -23.43344}
+
+
+def minute_of(time):
+    return 60 * int(time[:2]) + int(time[3:])
+
+
+def sun_directions(site):
+    latitude, period = radians(site["latitude"]), site["sample_minutes"]
+    hours = site.get("hours", {"from": "00:00", "to": "24:00"})
+    for tilt in (radians(DECLINATIONS[date]) for date in site["dates"]):
+        for end in range(minute_of(hours["from"]) + period, minute_of(hours["to"]) + 1, period):
+            hour_angle = radians((end - period / 2) / 4 - 180)
+            altitude = asin(sin(latitude) * sin(tilt) + cos(latitude) * cos(tilt) * cos(hour_angle))
+            level = cos(altitude)
+            north = (sin(tilt) - sin(altitude) * sin(latitude)) / (level * cos(latitude))
+            azimuth = acos(max(-1, min(north, 1)))
+            bearing = (azimuth if hour_angle < 0 else tau - azimuth) - radians(site["grid_bearing"])
+            if altitude > 0:
+                yield {"x": level * sin(bearing), "y": level * cos(bearing), "z": sin(altitude)}
+
+
+def is_in_front(window, sun):
+    if "facing" not in window:
+        return True
+    facing = radians(window["facing"])
+    return sin(facing) * sun["x"] + cos(facing) * sun["y"] > 0
+
+
+def is_stopped(window, sun, block):
+    enters, leaves = 1e-9, (block["height"] - window["z"]) / sun["z"]
+    for axis in "xy":
+        near, far = sorted((wall - window[axis]) / sun[axis] for wall in block[axis])
+        enters, leaves = max(enters, near), min(leaves, far)
+    return enters < leaves
+
+
+def sunny(window, suns, blocks):
+    in_front = (sun for sun in suns if is_in_front(window, sun))
+    return [sun for sun in in_front if not any(is_stopped(window, sun, block) for block in blocks)]
+
+
+def blocks_of(lot, heights):
+    size = lot["cell_size"]
+    for row, line in enumerate(reversed(heights)):
+        for column, stories in enumerate(line):
+            yield {
+                "x": [column * size, (column + 1) * size],
+                "y": [row * size, (row + 1) * size],
+                "height": stories * lot["story_height"],
+                "unused_stories": lot["max_stories"][-1 - row][column] - stories,
+            }
+
+
+def check(site):
+    """Returns the number of stories that were printed."""
+    report = subprocess.check_output([os.environ["PROGRAM"], "-"], input=json.dumps(site).encode())
+    area, grid, sunshine, _ = (section.splitlines() for section in report.decode().split("\n\n"))
+
+    lot = site["lot"]
+    heights = [[0 if label == "." else int(label) for label in line.split()] for line in grid[1:]]
+    stories = sum(map(sum, heights))
+    assert list(map(len, heights)) == list(map(len, lot["max_stories"])), grid
+    assert f"found: {stories * lot['cell_size']**2:,} {site.get('unit', 'm')}" in area[0], area
+    assert len(sunshine[2:]) == len(site["windows"]), sunshine
+
+    new_building = list(blocks_of(lot, heights))
+    kept = []
+    for window, row in zip(site["windows"], sunshine[2:]):
+        required = window.get("required_samples", site["required_samples"])
+        before = sunny(window, sun_directions(site), site["buildings"])
+        after = sunny(window, before, new_building)
+        spare = len(after) - min(len(before), required)
+        counts = [str(required), str(len(before)), str(len(after))]
+        assert row.split()[:4] == [window["name"], *counts], row
+        assert spare >= 0, row
+        kept.append((window, after, spare))
+
+    for block in new_building:
+        taller = {**block, "height": block["height"] + lot["story_height"]}
+        assert block["unused_stories"] >= 0, block
+        assert block["unused_stories"] == 0 or any(
+            sum(is_stopped(window, sun, taller) for sun in after) > spare
+            for window, after, spare in kept
+        ), block
+
+    return stories
