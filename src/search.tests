@@ -38,3 +38,18 @@ test "on a small lot, no design is larger than the one that's found" (seed: Int)
   site = each(random_sites(seed))
   expect design(site).sum() == model.largest_total(site)
 }
+
+// The costs subtract one total from the other, and a short run is the likeliest to end lower.
+test "a short run repairs any design, and never shrinks a valid one" (
+  seed: Int,
+  pick: u16,
+  steps: u8,
+) {
+  site = each(random_sites(seed))
+  designs = model.every_design(site)
+  start = designs[Int(pick) % designs.size]
+  adapted = adapted_design(Problem(site), start, steps)
+  expect model.is_full_design(site, adapted)
+  if model.keeps_the_rules(site, start) { expect adapted.sum() >= start.sum() }
+  expect adapted_design(Problem(site), adapted, each(0, 1, 5)).sum() >= adapted.sum()
+}
