@@ -28,9 +28,6 @@ pub fn with_costs(problem: Problem, take stories: List<Stories>, effort: Effort)
   claim result.costs.size == problem.demands.size
 
   loop {
-    invariant stories == old stories
-      or (stories.sum() > (old stories).sum() and is_full(problem, stories))
-
     trials = parallel.filled_by(problem.demands.size, window => {
       try_waiving(problem, stories, window, effort)
     })

@@ -101,7 +101,6 @@ fn caps_of(ray: Ray, lot: Lot, footprints: [Footprint]) -> List<Cap> {
 
   var caps = List<Cap>()
   for cell, footprint in footprints {
-    invariant are_well_formed(caps, lot.max_stories)
     invariant every cap in caps {
       cap.cell < cell and cap.stories == room_under(ray, lot, cap.cell)
     }

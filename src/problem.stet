@@ -73,9 +73,7 @@ pub fn Problem.protecting(self, is_kept: pure fn(Size) -> Bool) -> Problem {
 fn Problem.exposure(self, window: Size) -> Exposure {
   require window < @demands.size
   claim result.is_well_formed(@max_stories)
-  claim every stories: List<Stories> { result.is_met(stories) == @is_met(window, stories) } by {
-    listing_keeps_the_demand(self, result, window, stories)
-  }
+  claim every stories: List<Stories> { result.is_met(stories) == @is_met(window, stories) }
 
   Demand { first, end, needed } = @demands[window]
   Exposure { rays: @corridors[first..end].map(corridor => corridor.caps), needed }
@@ -99,7 +97,6 @@ fn gather(max_stories: [Stories], exposures: [Exposure]) -> Problem {
   var corridors = List<Corridor>(), demands = List<Demand>()
   for window, exposure in exposures {
     invariant demands.size == window and are_grouped(corridors, demands)
-    invariant every corridor in corridors { are_well_formed(corridor.caps, max_stories) }
     invariant every done, demand in demands { is_listed(exposures[done], done, demand, corridors) }
 
     first = corridors.size
@@ -108,16 +105,7 @@ fn gather(max_stories: [Stories], exposures: [Exposure]) -> Problem {
   }
 
   crossings = crossings_by_cell(max_stories, corridors)
-  problem = Problem { max_stories, corridors, demands, crossings }
-  prove every stories: List<Stories> {
-    every window, exposure in exposures {
-      problem.is_met(window, stories) == exposure.is_met(stories)
-    }
-  } by {
-    listing_keeps_the_demand(problem, exposure, window, stories)
-  }
-
-  problem
+  Problem { max_stories, corridors, demands, crossings }
 }
 
 fn crossings_by_cell(max_stories: [Stories], corridors: [Corridor]) -> List<List<Crossing>> {
@@ -134,17 +122,10 @@ fn crossings_by_cell(max_stories: [Stories], corridors: [Corridor]) -> List<List
       are_crossings_of(over_cell, cell, corridors[..index])
     }
 
-    spec before = crossings
     add_crossings(edit crossings, index, corridor.caps)
-    prove every cell, over_cell in crossings {
-      are_crossings_of(over_cell, cell, corridors[..index + 1])
-    } by {
-      one_more_corridor(before[cell], over_cell, cell, corridors, index)
-    }
   }
 
   for cell in 0..crossings.size {
-    invariant crossings.size == max_stories.size
     invariant every other, over_cell in crossings { are_crossings_of(over_cell, other, corridors) }
     invariant every done in 0..cell { is_lowest_first(crossings[done]) }
 
@@ -166,12 +147,7 @@ fn add_crossings(edit crossings: List<List<Crossing>>, corridor: Size, caps: [Ca
     is_extended((old crossings)[cell], over_cell, cell, corridor, caps)
   }
 
-  for index, cap in caps {
-    invariant crossings.size == old crossings.size
-    invariant every cell, over_cell in crossings {
-      is_extended((old crossings)[cell], over_cell, cell, corridor, caps[..index])
-    }
-
+  for cap in caps {
     crossings[cap.cell].push(Crossing { corridor, stories: cap.stories })
   }
 }

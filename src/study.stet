@@ -43,7 +43,7 @@ pub spec fn would_stop_real_sun(site: Site, stories: [Stories], cell: Int) -> Bo
 }
 
 pub fn Study.new(site: Site, effort: Effort) -> Study {
-  // The search isn't proved. These hold because its answer is verified on every run.
+  // The search isn't proved. The first two claims hold because its answer is verified on every run.
   claim is_within_limits(site.lot, result.design.stories)
   claim every window in site.windows {
     is_protected(site, window, site.lot.blocks(result.design.stories))

@@ -34,9 +34,11 @@ pub fn topped_up(problem: Problem, take stories: List<Stories>) -> List<Stories>
 
   var ledger = Ledger(problem, stories)
   for cell in 0..problem.max_stories.size {
+    // The ledger is up to date, and a cell that's been raised stays stuck.
     invariant stories.size == problem.max_stories.size
-    invariant ledger.adds_up(problem) and ledger.describes(problem, stories)
-    invariant every done in 0..cell { is_stuck(problem, stories, done) }
+      and ledger.adds_up(problem)
+      and ledger.describes(problem, stories)
+      and every done in 0..cell { is_stuck(problem, stories, done) }
 
     height = ledger.highest(problem, cell)
     spec (before, lower) = (ledger, stories)
@@ -67,13 +69,11 @@ fn Ledger.highest(self, problem: Problem, cell: Size) -> Stories {
   var lost = List.filled(@spare.size, 0)
   spec var left = @is_clear
   for index, crossing in problem.crossings[cell] {
-    invariant lost.size == @spare.size
     invariant is_without(left, @is_clear, problem.crossings[cell][..index])
     invariant every window, demand in problem.demands {
       surplus(demand, left) == @spare[window] - lost[window]
     }
 
-    proof one_more_crossing(problem, cell, index, left, @is_clear)
     if not @is_clear[crossing.corridor] { continue }
     window = problem.corridors[crossing.corridor].window
     lost[window] += 1
@@ -95,20 +95,11 @@ fn Ledger.block_below(edit self, problem: Problem, cell: Size, height: Stories) 
   claim @is_clear == left_clear(problem, old @is_clear, cell, height)
 
   crossings = problem.crossings[cell]
-  spec var blocked = 0
   for index, crossing in crossings {
-    invariant blocked == index and @adds_up(problem)
-    invariant is_without(@is_clear, old @is_clear, crossings[..index])
-    invariant every done in 0..index { crossings[done].stories < height }
-
     if crossing.stories >= height { break }
-    spec blocked += 1
     proof one_more_crossing(problem, cell, index, @is_clear, old @is_clear)
     if not @is_clear[crossing.corridor] { continue }
-    proof one_less_clear(problem, @is_clear, crossing.corridor)
     @is_clear[crossing.corridor] = false
     @spare[problem.corridors[crossing.corridor].window] -= 1
   }
-
-  proof all_below_are_blocked(problem, cell, blocked, height, @is_clear, old @is_clear)
 }

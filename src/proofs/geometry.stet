@@ -29,6 +29,8 @@ proof fn inside_means_too_tall(ray: Ray, along: Fraction, footprint: Footprint, 
 
   x = approach(ray.start.x, ray.toward.x, footprint.x)
   y = approach(ray.start.y, ray.toward.y, footprint.y)
+
+  // The ray entered the x span below the roof, and before it left the y span.
   entered_earlier(x, y, along, ray.toward.z, height - ray.start.z)
 
   // The same argument holds with the axes swapped.

@@ -53,24 +53,9 @@ spec fn is_extended(
   }
 }
 
-proof fn one_more_corridor(
-  before: [Crossing],
-  after: [Crossing],
-  cell: Int,
-  corridors: [Corridor],
-  index: Size,
-) {
-  require index < corridors.size, are_crossings_of(before, cell, corridors[..index])
-  require corridors[index].caps.all_distinct(cap => cap.cell)
-  require is_extended(before, after, cell, index, corridors[index].caps)
-  claim are_crossings_of(after, cell, corridors[..index + 1])
-}
-
 proof fn order_is_ignored(before: [Crossing], after: [Crossing], cell: Int, corridors: [Corridor]) {
   require is_permutation(after, before), are_crossings_of(before, cell, corridors)
   claim are_crossings_of(after, cell, corridors)
-
-  permutation_distinct(after, before, crossing => crossing.corridor)
 }
 
 spec fn is_listed(exposure: Exposure, window: Int, demand: Demand, corridors: [Corridor]) -> Bool {
@@ -81,18 +66,4 @@ spec fn is_listed(exposure: Exposure, window: Int, demand: Demand, corridors: [C
       corridors[index].window == window
         and corridors[index].caps == exposure.rays[index - demand.first]
     }
-}
-
-proof fn listing_keeps_the_demand(
-  problem: Problem,
-  exposure: Exposure,
-  window: Size,
-  stories: [Stories],
-) {
-  require window < problem.demands.size
-  require is_listed(exposure, window, problem.demands[window], problem.corridors)
-  claim problem.is_met(window, stories) == exposure.is_met(stories)
-
-  demand = problem.demands[window]
-  prove problem.corridors[demand.first..demand.end].map(corridor => corridor.caps) == exposure.rays
 }

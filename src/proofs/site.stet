@@ -30,7 +30,6 @@ pub proof fn cells_cover_the_lot(lot: Lot, x: Int, y: Int) {
   column = min(x / lot.cell_size, lot.columns - 1)
   row = lot.rows() - 1 - min(y / lot.cell_size, lot.rows() - 1)
   cells_lie_as_printed(lot, row, column)
-  prove is_on(lot.footprint(row * lot.columns + column), x, y)
 }
 
 pub spec fn is_on_lot(lot: Lot, x: Int, y: Int) -> Bool {

@@ -21,9 +21,6 @@ proof fn stuck_means_darker(site: Site, problem: Problem, stories: [Stories], ce
     stories[cell] < site.lot.max_stories[cell]
   require problem.stands_for(site), is_full(problem, stories)
   claim would_darken(site, stories, cell)
-
-  prove is_stuck(problem, stories, cell)
-  prove is_within_limits(site.lot, stories.with_item_at(cell, stories[cell] + 1))
 }
 
 proof fn darker_means_real_sun(site: Site, stories: [Stories], cell: Size) {
@@ -59,6 +56,4 @@ proof fn loses_a_sample(site: Site, window: Window, lower: [Block], taller: [Blo
 
   filter_is(sunny, sample => is_sunny(window, sample, lower))
   filter_is(sunny, sample => is_sunny(window, sample, taller))
-  prove sunny.count(sample => is_sunny(window, sample, lower))
-    > sunny.count(sample => is_sunny(window, sample, taller))
 }

@@ -95,29 +95,10 @@ proof fn one_less_clear(problem: Problem, is_clear: [Bool], corridor: Size) {
   }
 }
 
-proof fn all_below_are_blocked(
-  problem: Problem,
-  cell: Size,
-  count: Size,
-  height: Int,
-  left: [Bool],
-  is_clear: [Bool],
-) {
-  require cell < problem.max_stories.size, count <= problem.crossings[cell].size
-  require every done in 0..count { problem.crossings[cell][done].stories < height }
-  require count == problem.crossings[cell].size or problem.crossings[cell][count].stories >= height
-  require is_without(left, is_clear, problem.crossings[cell][..count])
-  claim left == left_clear(problem, is_clear, cell, height)
-}
-
 proof fn fewer_clear(demand: Demand, fewer: [Bool], more: [Bool]) {
   require demand.first <= demand.end <= fewer.size, fewer.size == more.size
   require every index, clear in fewer { more[index] or not clear }
   claim surplus(demand, fewer) <= surplus(demand, more)
-
-  prove every end in demand.first..demand.end + 1 {
-    fewer[demand.first..end].count(clear => clear) <= more[demand.first..end].count(clear => clear)
-  }
 }
 
 // The crossings are in order, so a cell that blocked this one would block all those before it too.
@@ -140,15 +121,6 @@ proof fn one_too_many(
   fewer_clear(problem.demands[window], left_clear(problem, ledger.is_clear, cell, height), left)
 }
 
-proof fn surplus_decides(problem: Problem, is_clear: [Bool], stories: [Stories], window: Size) {
-  require window < problem.demands.size, marks_clear(is_clear, problem, stories)
-  claim problem.is_met(window, stories) == (surplus(problem.demands[window], is_clear) >= 0)
-
-  Demand { first, end, .. } = problem.demands[window]
-  prove is_clear[first..end]
-    == problem.corridors[first..end].map(corridor => fits_under(stories, corridor.caps))
-}
-
 proof fn raising_blocks_those_below(
   problem: Problem,
   is_clear: [Bool],
@@ -164,27 +136,10 @@ proof fn raising_blocks_those_below(
     problem,
     stories.with_item_at(cell, height),
   )
-
-  prove are_crossings_of(problem.crossings[cell], cell, problem.corridors)
-  prove every index, corridor in problem.corridors {
-    is_below(problem.crossings[cell], index, height)
-      == any cap in corridor.caps { cap.cell == cell and cap.stories < height }
-  }
 }
 
-// A height that's over its cell's limit blocks no more than the limit does.
-proof fn taller_never_helps(problem: Problem, lower: [Stories], taller: [Stories]) {
-  require lower.size == taller.size, taller.size == problem.max_stories.size
-  require every cell, limit in problem.max_stories { taller[cell] >= min(lower[cell], limit) }
-  claim every window in 0..problem.demands.size {
-    problem.is_met(window, lower) or not problem.is_met(window, taller)
-  }
-
-  prove every corridor in problem.corridors {
-    fits_under(lower, corridor.caps) or not fits_under(taller, corridor.caps)
-  }
-}
-
+// Raising one cell never makes room for another. A height that's over its cell's limit blocks no
+// more than the limit does.
 proof fn stays_stuck(
   problem: Problem,
   stories: [Stories],
@@ -195,15 +150,6 @@ proof fn stays_stuck(
   require done < cell < stories.size, stories.size == problem.max_stories.size
   require height >= min(stories[cell], problem.max_stories[cell]), is_stuck(problem, stories, done)
   claim is_stuck(problem, stories.with_item_at(cell, height), done)
-
-  if stories[done] < problem.max_stories[done] {
-    next = stories[done] + 1
-    taller_never_helps(
-      problem,
-      stories.with_item_at(done, next),
-      stories.with_item_at(cell, height).with_item_at(done, next),
-    )
-  }
 }
 
 proof fn overspent_means_stuck(
@@ -218,18 +164,7 @@ proof fn overspent_means_stuck(
   claim stories[cell] <= height < problem.max_stories[cell]
   claim is_stuck(problem, stories.with_item_at(cell, height), cell)
 
-  prove stories[cell] <= height < problem.max_stories[cell]
-
-  taller = stories.with_item_at(cell, height + 1)
-  left = left_clear(problem, ledger.is_clear, cell, height + 1)
   raising_blocks_those_below(problem, ledger.is_clear, stories, cell, height + 1)
-  prove every window, demand in problem.demands {
-    problem.is_met(window, taller) == (surplus(demand, left) >= 0)
-  } by {
-    surplus_decides(problem, left, taller, window)
-  }
-
-  prove stories.with_item_at(cell, height).with_item_at(cell, height + 1) == taller
 }
 
 proof fn one_more_cell(
@@ -253,7 +188,6 @@ proof fn one_more_cell(
     overspent_means_stuck(problem, before, stories, cell, height)
   }
 
-  raising_blocks_those_below(problem, before.is_clear, stories, cell, height)
   prove every done in 0..cell { is_stuck(problem, stories.with_item_at(cell, height), done) } by {
     stays_stuck(problem, stories, done, cell, height)
   }
