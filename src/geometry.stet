@@ -30,8 +30,12 @@ pub data Footprint { x: Span, y: Span }
 // A solid that fills its footprint from the ground up.
 pub data Block { footprint: Footprint, height: Height }
 
+spec fn are_apart(a: Span, b: Span) -> Bool { a.high <= b.low or b.high <= a.low }
+
 // Footprints that only touch don't overlap.
 pub fn Footprint.overlaps(self, other: Footprint) -> Bool {
+  claim result == not (are_apart(@x, other.x) or are_apart(@y, other.y))
+
   @x.low < other.x.high
     and other.x.low < @x.high
     and @y.low < other.y.high

@@ -45,7 +45,11 @@ pub data Site {
   samples: List<Sample>,
 }
 
-pub fn Lot.rows(self) -> Int { @max_stories.size / @columns }
+pub fn Lot.rows(self) -> Int {
+  claim result * @columns == @max_stories.size
+
+  @max_stories.size / @columns
+}
 
 pub fn Lot.footprint(self, cell: Size) -> Footprint {
   require cell < @max_stories.size
