@@ -65,18 +65,38 @@ bottom left corner at x = 0, y = 0. x runs to the right, y toward the top, and z
 ## How sure the answer is
 **Proved,** for the rounded lengths and sun directions that the program works with:
 - A block stops a ray exactly when some point of the ray is inside it.
-- The sunny samples that are found for each window, before and after, are exactly those that are in
-  front of its wall and that no block stops.
-- The new building that's measured is whole stories on each cell, standing on the ground.
+- The cells tile the lot, with no gap or overlap. Each has the same row and column in the file's grid
+  of limits, on the plan, and in the report's grid of heights.
+- The new building is whole stories on each cell, standing on the ground.
+- The sunshine that's handed to the report, before and after, is exactly the samples that are in front
+  of each window's wall and that no block stops, under the heights that are handed over with it.
 - The final check accepts a design exactly when it's within the height limits, every window keeps its
   required count, and a window that's already below that count loses none.
+- The restrictions that the search is given are neither tighter nor looser than that check.
+- No floor is given up for nothing. Each cell is at its limit, or one more story there would leave
+  some window with less sun than it's owed.
+- A ray that an existing building blocks never restricts the new one. A cell only stays below its
+  limit for a ray that really reaches a window, and two sites that differ only in blocked rays get the
+  same heights and costs.
+- No site is accepted that has a window shut inside existing buildings, a building on a cell that may
+  be built on, or a repeated date.
 
-**Checked on every run:** the search isn't proved, so its design has to pass that final check before
-anything is printed.
+These proofs are about runs that finish. They don't show that every valid site gets a report.
 
-**Only tested:** reading the file, where each cell lies, the sun's position and the printed text; that
-a ray blocked by an existing building never restricts the new one; that no cell could take one more
-story; and, on lots of six cells, that the area and the costs equal those from trying every design.
+**Checked on every run:** that the design is within the limits and leaves every window its sun. The
+search isn't proved to do that, so its design has to pass the final check before anything is printed.
+If it didn't, the program would stop with a panic.
+
+**Only tested:**
+- Reading the file's values, the other refusals, and that a valid site is accepted.
+- The sun's position, and the times that are sampled.
+- The report's text: its layout, the sunshine table, the areas and the ranking.
+- That the search finishes and passes the final check.
+- On lots of up to six cells, with neighbors on every side, that the area and the costs equal those
+  from trying every design.
+
+Scripts also trace the printed heights again by other formulas, for one lot of 400 cells and for 60
+small ones at many latitudes and bearings.
 
 **Not guaranteed:** a larger design may exist. The costs come from shorter searches, so on a large lot
 a waiver may gain more than is shown, and a window alone may take less. On one lot of 400 cells, a

@@ -1,5 +1,5 @@
-"""Runs the built program, $PROGRAM, on a site. Then it traces the printed heights again, in floating
-point and by other formulas, and compares the sunshine."""
+"""Runs the built program, $PROGRAM, on a site. Then it traces the printed heights again, in
+floating point and by other formulas, and compares the sunshine."""
 import json
 import os
 import subprocess
