@@ -1,6 +1,7 @@
 import ./model
 import ./sample_sites { lot, random_sites, sample, three_cells, window }
 import ./site { Site }
+import ./site_file
 import ./sunshine { verify }
 
 fn design(site: Site) -> List<Stories> { largest_design(Problem(site), 1) }
@@ -32,6 +33,19 @@ test "two windows share one gap, though each has a cheaper one of its own" {
   }
 
   expect design(site) == [3, 0, 3]
+}
+
+test "a window takes one deep gap, where that costs less than two" {
+  site = site_file.parse(
+    [
+      `{"latitude": 37, "dates": ["2027-02-01", "2027-06-21"], "required_samples": 30,`,
+      `"lot": {"cell_size": 3, "story_height": 3, "max_stories": [[30], [30], [30], [30]]},`,
+      `"windows": [{"name": "Kitchen", "x": 13, "y": 9.5, "z": 1.5, "facing": 270}]}`,
+    ].join("\n")
+  )
+
+  expect verify(site, [2, 30, 30, 30]) is not none
+  expect design(site).sum() == 92
 }
 
 test "on a small lot, no design is larger than the one that's found" (seed: Int) {
