@@ -2,6 +2,7 @@ import ./model
 import ./sample_sites { lot, random_sites, sample, three_cells, window }
 import ./site { Site }
 import ./site_file
+import ./sunlit_sites { sunlit_site }
 import ./sunshine { verify }
 
 fn design(site: Site) -> List<Stories> { largest_design(Problem(site), 1) }
@@ -51,6 +52,11 @@ test "a window takes one deep gap, where that costs less than two" {
 test "on a small lot, no design is larger than the one that's found" (seed: Int) {
   site = each(random_sites(seed))
   expect design(site).sum() == model.largest_total(site)
+}
+
+test "under a real sun too, no design is larger than the one that's found" (seed: Int) {
+  problem = Problem(sunlit_site(seed))
+  expect largest_design(problem, 1).sum() == sunlit_sites.largest_total(problem)
 }
 
 // The costs subtract one total from the other, and a short run is the likeliest to end lower.

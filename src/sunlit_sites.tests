@@ -1,0 +1,84 @@
+// Small lots with tall limits under a real sun, where dozens of a window's rays share each gap.
+// They're too fine for the model, so their designs are judged by a Problem's caps, which are proved
+// to allow just those that protect every window.
+import random { Rng }
+import time { Date }
+import ./geometry { Point, steps_per_unit }
+import ./problem { Problem }
+import ./site { Lot, Site, Stories, Window }
+import ./sun { Facing, Sample, Sky }
+import ./sunshine { sunny_samples }
+
+const midsummer = Date { year: 2027, month: 6, day: 21 }
+
+// A strip of four to six cells, with a window or two across the street from its long side.
+pub fn sunlit_site(seed: Int) -> Site {
+  var rng = random.new(seed)
+  cells = rng.between(4, 6)
+  lot = Lot {
+    cell_size: rng.between(2, 4) * steps_per_unit,
+    story_height: 3 * steps_per_unit,
+    columns: if rng.below(2) == 0 { cells } else { 1 },
+    max_stories: List.filled(cells, rng.between(20, 30)),
+  }
+
+  sky = Sky {
+    latitude: F64(rng.between(25, 55)),
+    grid_bearing: F64(rng.between(-30, 30)),
+    dates: [Date { year: 2027, month: rng.between(1, 4), day: 21 }, midsummer],
+    sample_minutes: 15,
+    hours: none,
+  }
+
+  samples = sky.samples()
+  Site {
+    unit: :m,
+    lot,
+    buildings: [],
+    windows: List.filled_by(rng.between(1, 2), _ => window_facing(edit rng, lot, samples)),
+    dates: sky.dates,
+    sample_minutes: sky.sample_minutes,
+    samples,
+  }
+}
+
+// It needs up to half of the rays that the lot could take, so it has a choice of gaps.
+fn window_facing(edit rng: Rng, lot: Lot, samples: [Sample]) -> Window {
+  along = rng.between(0, lot.max_stories.size * lot.cell_size)
+  across = lot.cell_size + rng.between(6, 15) * steps_per_unit
+  (x, y, facing) = if lot.columns > 1 { (along, across, 180.0) } else { (across, along, 270.0) }
+  position = Point { x, y, z: rng.between(1, 6) * steps_per_unit }
+  window = Window { name: "at {x}, {y}", position, facing: Facing(facing), required: 0 }
+
+  sunny = sunny_samples(window, samples, []).size
+  safe = sunny_samples(window, samples, lot.blocks(lot.max_stories)).size
+  Window { ..window, required: safe + (sunny - safe) * rng.between(20, 50) / 100 }
+}
+
+// The most stories of any design that meets every demand.
+pub fn largest_total(problem: Problem) -> Int {
+  var stories = List.filled(problem.max_stories.size, Stories(0))
+  largest_above(problem, edit stories, 0, 0)
+}
+
+// Tries each height for this cell and the empty ones after it, unless that can't beat `known`.
+fn largest_above(problem: Problem, edit stories: List<Stories>, cell: Size, known: Int) -> Int {
+  if cell == stories.size { return stories.sum() }
+
+  var best = known
+  for height in reverse 0..=problem.max_stories[cell] {
+    stories[cell] = height
+    if stories.sum() + problem.max_stories[cell + 1..].sum() <= best { break }
+    if is_allowed(problem, stories) { best = largest_above(problem, edit stories, cell + 1, best) }
+  }
+
+  stories[cell] = 0
+  best
+}
+
+fn is_allowed(problem: Problem, stories: [Stories]) -> Bool {
+  problem.demands.all(demand => {
+    corridors = problem.corridors[demand.first..demand.end]
+    corridors.count(corridor => corridor.clears(stories)) >= demand.needed
+  })
+}
