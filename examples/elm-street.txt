@@ -1,10 +1,10 @@
 Largest floor area found: 6,550 m², of the 8,400 m² that the height limits allow
 
 Allowed heights, in stories of 3 m on cells of 5 m
- 4  10   5   5   5   5   5   5
-10   7   7   6   6   7   7   7
+ 4  10   5   5   4   5   5   6
+10   7   7   6   6   7   7   8
 10   8   8   8   8   9   9   9
-10  10  10  10  10  10   .   .
+10   9  10  10  10  10   .   .
  2   6   6   6   6   6   .   .
 
 Sunshine, in samples of 15 minutes

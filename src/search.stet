@@ -4,6 +4,10 @@
 // usually belong to many windows, so swapping one corridor at a time gets stuck. Instead, a step
 // picks a cell and a height for it, closes all the corridors in its way, and gives their windows
 // the cheapest replacements.
+//
+// The cheapest replacements lie beside the corridors that are already open, so alone they'd never
+// start a gap whose first corridor is dear and whose others are free. Now and then a step *leaps*:
+// its first replacement is a random one, which the rest can gather around.
 import parallel
 import random { Rng }
 import ./problem { Problem }
@@ -18,6 +22,7 @@ pub type Effort = Int where 1 <= it <= 1_000_000
 const runs = 8
 const base_steps = 10_000
 const steps_per_cell = 30
+const steps_per_leap = 8
 const start_temperature_share = 0.15  // Of the stories that an average corridor removes by itself.
 const end_temperature = 0.3           // In stories.
 
@@ -115,9 +120,11 @@ fn Annealer.try_raising(edit self, cell: Size, least_total: F64) {
 
   var closed = @evict(cell, @rng.between(@selection.stories[cell] + 1, @problem.max_stories[cell]))
   @rng.shuffle(edit closed)
+  is_leap = @rng.below(steps_per_leap) == 0
   var opened = List<Size>()
-  for corridor in closed {
-    opened.push(@open_cheapest(@problem.corridors[corridor].window))
+  for index, corridor in closed {
+    window = @problem.corridors[corridor].window
+    opened.push(if is_leap and index == 0 { @open_random(window) } else { @open_cheapest(window) })
     if F64(@selection.total) < least_total {
       for replacement in opened { @selection.close(replacement) }
       for original in closed { @selection.open(original) }
@@ -142,7 +149,18 @@ fn Annealer.evict(edit self, cell: Size, stories: Stories) -> List<Size> {
   closed
 }
 
-// A window only takes a corridor that was just evicted if it has no other.
+// The window has to have a closed corridor, as it does once one has been evicted.
+fn Annealer.open_random(edit self, window: Size) -> Size {
+  demand = @problem.demands[window]
+  loop {
+    corridor = @rng.between(demand.first, demand.end - 1)
+    if @selection.is_open[corridor] { continue }
+    @selection.open(corridor)
+    return corridor
+  }
+}
+
+// It only takes a corridor that was just evicted if the window has no other.
 fn Annealer.open_cheapest(edit self, window: Size) -> Size {
   corridor = @cheapest(window, is_evicted: false)
     else @cheapest(window, is_evicted: true)
