@@ -2,6 +2,7 @@ import ./model
 import ./sample_sites { random_sites, three_cells }
 import ./search { largest_design }
 import ./site { Site }
+import ./site_file
 
 fn costed(site: Site) -> Costed {
   problem = Problem(site)
@@ -19,6 +20,23 @@ test "a lone window costs all that's lost, and waiving one of two twins gains no
 test "a window isn't blamed for a design that could have been larger" {
   expect with_costs(Problem(three_cells(1)), [1, 5, 5], 1)
     == Costed { stories: [5, 4, 5], costs: [Cost { if_waived: 1, alone: 1 }] }
+}
+
+test "a window alone costs what it does on a site that has no other" {
+  site = site_file.parse(
+    [
+      `{"latitude": 52, "grid_bearing": -14, "dates": ["2027-03-21", "2027-06-21"], "lot":`,
+      `{"cell_size": 2, "story_height": 3, "max_stories": [[30], [30], [30], [30], [30], [30]]},`,
+      `"windows": [`,
+      `{"name": "A", "x": 13, "y": 2.502, "z": 1, "facing": 270, "required_samples": 47},`,
+      `{"name": "B", "x": 13, "y": 8.588, "z": 2, "facing": 270, "required_samples": 44}]}`,
+    ].join("\n")
+  )
+
+  for index, cost in costed(site).costs {
+    only = Site { ..site, windows: [site.windows[index]] }
+    expect cost.alone == site.lot.max_stories.sum() - costed(only).stories.sum()
+  }
 }
 
 test "on a small lot, the costs are exact" (seed: Int) {
