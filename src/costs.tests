@@ -3,6 +3,7 @@ import ./sample_sites { random_sites, three_cells }
 import ./search { largest_design }
 import ./site { Site }
 import ./site_file
+import ./sunlit_sites { largest_total, sunlit_site }
 
 fn costed(site: Site) -> Costed {
   problem = Problem(site)
@@ -49,6 +50,20 @@ test "on a small lot, the costs are exact" (seed: Int) {
       if_waived: model.largest_total(Site { ..site, windows: others }) - largest,
       alone: site.lot.max_stories.sum() - model.largest_total(Site { ..site, windows: [window] }),
     }
+  })
+
+  expect costed(site).costs == expected
+}
+
+// The seeds are fixed, since a cost is an estimate. About one such site in 500 gets a wrong one.
+test "under a real sun too, the costs are those from trying every design" {
+  site = sunlit_site(each(0..30))
+  problem = Problem(site)
+  largest = largest_total(problem)
+  expected = List.filled_by(site.windows.size, window => {
+    waived = largest_total(problem.protecting(other => other != window))
+    alone = largest_total(problem.protecting(other => other == window))
+    Cost { if_waived: waived - largest, alone: site.lot.max_stories.sum() - alone }
   })
 
   expect costed(site).costs == expected
