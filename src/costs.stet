@@ -5,10 +5,10 @@ import ./search { Effort, adapted_design }
 import ./site { Stories }
 import ./top_up { is_full }
 
-// A window by itself is a far easier problem, and a repair starts close to its answer.
-const waiver_steps = 10_000
-const waiver_steps_per_cell = 3
-const easy_steps = 1000
+// A cost may need other gaps than the design's, but a repair starts close to its answer.
+const cost_steps = 10_000
+const cost_steps_per_cell = 3
+const repair_steps = 1000
 
 // Both are in stories of one cell.
 pub data Cost {
@@ -50,13 +50,13 @@ fn try_waiving(problem: Problem, stories: [Stories], window: Size, effort: Effor
     return Trial { cost: Cost { if_waived: 0, alone: 0 }, restored: stories }
   }
 
-  steps = effort * (waiver_steps + waiver_steps_per_cell * stories.size)
+  steps = effort * (cost_steps + cost_steps_per_cell * stories.size)
   waived = adapted_design(problem.protecting(other => other != window), stories, steps)
-  alone = adapted_design(problem.protecting(other => other == window), stories, effort * easy_steps)
+  alone = adapted_design(problem.protecting(other => other == window), stories, steps)
   cost = Cost {
     if_waived: waived.sum() - stories.sum(),
     alone: problem.max_stories.sum() - alone.sum(),
   }
 
-  Trial { cost, restored: adapted_design(problem, waived, effort * easy_steps) }
+  Trial { cost, restored: adapted_design(problem, waived, effort * repair_steps) }
 }
