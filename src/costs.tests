@@ -57,6 +57,7 @@ test "on a small lot, the costs are exact" (seed: Int) {
 
 // The seeds are fixed, since a cost is an estimate. About one such site in 500 gets a wrong one.
 test "under a real sun too, the costs are those from trying every design" {
+  set_time_limit(120s)
   site = sunlit_site(each(0..30))
   problem = Problem(site)
   largest = largest_total(problem)

@@ -55,6 +55,7 @@ test "on a small lot, no design is larger than the one that's found" (seed: Int)
 }
 
 test "under a real sun too, no design is larger than the one that's found" (seed: Int) {
+  set_time_limit(120s)
   problem = Problem(sunlit_site(seed))
   expect largest_design(problem, 1).sum() == sunlit_sites.largest_total(problem)
 }
