@@ -83,6 +83,12 @@ test "the hours have to hold a sample" {
   expect refusal("15:00", "09:15") == "accepted"
 }
 
+test "the samples can't all miss the daylight" {
+  // The planner meant from one to four in the afternoon.
+  expect refusal(`"09:00", "to": "15:00"`, `"01:00", "to": "04:00"`)
+    == `the sun is down at every sample. Check "hours" and "sample_minutes"`
+}
+
 test "every window needs a required count" {
   expect refusal(`"required_samples": 8,`, "")
     == `the window "A" needs "required_samples", its own or the site's`
