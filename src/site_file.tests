@@ -1,3 +1,6 @@
+import random
+import time { TimeOfDay }
+
 const valid = [
   `{"latitude": 40, "dates": ["2027-03-20"], "hours": {"from": "09:00", "to": "15:00"},`,
   `"required_samples": 8,`,
@@ -14,6 +17,8 @@ fn refusal(before: Str, after: Str) -> Text {
   _ = parse(valid.replace(before, after)) catch e { return e.reason }
   "accepted"
 }
+
+fn on_the_hour(hour: Int) -> TimeOfDay { TimeOfDay { hour, minute: 0, second: 0, ms: 0 } }
 
 test "a site is read in thousandths of its unit" {
   site = parse(valid)
@@ -87,6 +92,30 @@ test "the samples can't all miss the daylight" {
   // The planner meant from one to four in the afternoon.
   expect refusal(`"09:00", "to": "15:00"`, `"01:00", "to": "04:00"`)
     == `the sun is down at every sample. Check "hours" and "sample_minutes"`
+}
+
+test "a site is refused exactly when the sun rises and no sample sees it" (seed: Int) {
+  var rng = random.new(seed)
+  for _ in 0..20 {
+    latitude = rng.between(-90, 90)
+    dates = [2027, 2028].map(year => Date { year, month: rng.between(1, 12), day: 21 })
+    start = rng.between(0, 22)
+    end = rng.between(start + 1, 23)
+    hours = Hours { from: on_the_hour(start), to: on_the_hour(end) }
+    sample_minutes = rng.between(1, 60 * (end - start))
+    source = valid
+      .replace("40", "{latitude}, \"sample_minutes\": {sample_minutes}")
+      .replace("2027-03-20", "{dates[0]}\", \"{dates[1]}")
+      .replace(`"09:00", "to": "15:00"`, "\"{hours.from}\", \"to\": \"{hours.to}\"")
+
+    sky = Sky { latitude: F64(latitude), grid_bearing: 0.0, dates, sample_minutes, hours }
+    noons = Sky { ..sky, sample_minutes: 24 * 60, hours: none }
+    if sky.samples().is_empty() and not noons.samples().is_empty() {
+      expect parse(source) fails InvalidSite { .. }
+    } else {
+      expect parse(source).samples == sky.samples()
+    }
+  }
 }
 
 test "every window needs a required count" {
