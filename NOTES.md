@@ -28,4 +28,6 @@
 - A site is refused if a window is inside an existing building or shut in between boxes that touch,
   if a building stands on a cell that may be built on, if a date or a window's name is repeated, if
   the hours are shorter than one sample, or if it has a field that isn't known.
+- A site is refused if the sun is down at every sample, unless all its dates are in a polar night.
+  Then no window has sun to lose, and the lot is built to its limits.
 - The table of costs leaves out the windows that cost nothing. Ties keep the file's order.

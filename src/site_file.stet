@@ -80,6 +80,13 @@ pub fn parse(source: [u8]) -> Site {
     hours: file.hours,
   }
 
+  samples = sky.samples()
+  if samples.is_empty() and sky.has_daylight() {
+    fail InvalidSite {
+      reason: `the sun is down at every sample. Check "hours" and "sample_minutes"`,
+    }
+  }
+
   lot = read_lot(file.lot)
   buildings = file.buildings.map(entry => read_building(entry, lot))
   windows = file.windows.map(entry => read_window(entry, file, buildings))
@@ -90,7 +97,7 @@ pub fn parse(source: [u8]) -> Site {
     windows,
     dates: sky.dates,
     sample_minutes: sky.sample_minutes,
-    samples: sky.samples(),
+    samples,
   }
 }
 

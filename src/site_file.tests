@@ -94,6 +94,10 @@ test "the samples can't all miss the daylight" {
     == `the sun is down at every sample. Check "hours" and "sample_minutes"`
 }
 
+test "a polar night is no mistake" {
+  expect parse(valid.replace("40", "80").replace("03-20", "12-21")).samples.is_empty()
+}
+
 test "a site is refused exactly when the sun rises and no sample sees it" (seed: Int) {
   var rng = random.new(seed)
   for _ in 0..20 {

@@ -55,6 +55,9 @@ pub fn Sky.samples(self) -> List<Sample> {
   samples
 }
 
+// It's false if every date is in a polar night.
+pub fn Sky.has_daylight(self) -> Bool { @dates.any(date => @direction(date, 12.0) is not none) }
+
 // Returns none unless the sun's center is above the horizon.
 fn Sky.direction(self, date: Date, hour: F64) -> Direction? {
   latitude = @latitude.to_radians()
