@@ -73,8 +73,8 @@ bottom left corner at x = 0, y = 0. x runs to the right, y toward the top, and z
 - The final check accepts a design exactly when it's within the height limits, every window keeps its
   required count, and a window that's already below that count loses none.
 - The restrictions that the search is given are neither tighter nor looser than that check.
-- No floor is given up for nothing. Each cell is at its limit, or one more story there would leave
-  some window with less sun than it's owed.
+- No cell could take one more story. Each is at its limit, or another story there would leave some
+  window with less sun than it's owed.
 - A ray that an existing building blocks never restricts the new one. A cell only stays below its
   limit for a ray that really reaches a window, and two sites that differ only in blocked rays get the
   same heights and costs.
@@ -92,15 +92,18 @@ If it didn't, the program would stop with a panic.
 - The sun's position, and the times that are sampled.
 - The report's text: its layout, the sunshine table, the areas and the ranking.
 - That the search finishes and passes the final check.
-- On lots of up to six cells, with neighbors on every side, that the area and the costs equal those
-  from trying every design.
+- That the area and the costs equal those from trying every design, on drawn lots of up to six cells.
+  Some are low, with neighbors on every side, and some are tall, under a real sun.
 
 Scripts also trace the printed heights again by other formulas, for one lot of 400 cells and for 60
 small ones at many latitudes and bearings.
 
-**Not guaranteed:** a larger design may exist. The costs come from shorter searches, so on a large lot
-a waiver may gain more than is shown, and a window alone may take less. On one lot of 400 cells, a
-full search raised the top waiver's gain by 16%, and changed the order of some below it.
+**Not guaranteed, on a lot of any size:** a larger design may exist, and the costs are estimates from
+shorter searches. A waiver may gain more or less than is shown, and a window alone may take less.
+Of 1,000 small, tall lots, all got their largest design, and 2 had a cost that was off by up to five
+stories. On one lot of 400 cells, a full search raised the top seven waivers' gains by up to 15%. Use
+`--effort` for a figure that matters.
 
-On four cores, 400 cells with 96 windows take about 3 seconds, and 1,600 cells with 300 windows take
-about 80.
+On four cores, with two dates and samples of 10 minutes, 400 cells with 96 windows take about 4
+seconds, and 1,600 cells with 300 windows take about a minute. The time grows faster than the number
+of samples: with samples of 1 minute, the 400 cells take about 3 minutes.
