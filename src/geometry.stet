@@ -15,11 +15,15 @@ pub type Coordinate = Int where -max_length <= it <= max_length
 pub type Height = Int where 0 <= it <= max_length
 pub type Component = Int where -direction_scale <= it <= direction_scale
 pub type Rise = Int where 1 <= it <= direction_scale
+pub type Sign = Int where -1 <= it <= 1
 
 pub data Point { x: Coordinate, y: Coordinate, z: Height }
 
 // It always points above the horizon.
 pub data Direction { x: Component, y: Component, z: Rise }
+
+// Which way something level points along each axis of the plan, however slightly.
+pub data Heading { x: Sign, y: Sign }
 
 pub data Ray { start: Point, toward: Direction }
 
@@ -70,6 +74,14 @@ pub spec fn is_in_the_open(point: Point, blocks: [Block]) -> Bool {
     or is_free(point.x - 1, point.y, point.z, blocks)
     or is_free(point.x, point.y - 1, point.z, blocks)
     or is_free(point.x, point.y, point.z, blocks)
+}
+
+// The same, of the squares that a heading leads into or runs beside.
+pub spec fn is_open_ahead(point: Point, heading: Heading, blocks: [Block]) -> Bool {
+  (heading.x <= 0 and heading.y <= 0 and is_free(point.x - 1, point.y - 1, point.z, blocks))
+    or (heading.x <= 0 and heading.y >= 0 and is_free(point.x - 1, point.y, point.z, blocks))
+    or (heading.x >= 0 and heading.y <= 0 and is_free(point.x, point.y - 1, point.z, blocks))
+    or (heading.x >= 0 and heading.y >= 0 and is_free(point.x, point.y, point.z, blocks))
 }
 
 spec fn is_free(left: Int, bottom: Int, z: Int, blocks: [Block]) -> Bool {

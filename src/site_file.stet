@@ -2,7 +2,9 @@
 // unprotected.
 import json { Json }
 import time { Date }
-import ./geometry { Block, Footprint, Point, Span, enclosing, is_in_the_open, steps_per_unit }
+import ./geometry {
+  Block, Footprint, Point, Span, enclosing, is_in_the_open, is_open_ahead, steps_per_unit,
+}
 import ./site { Lot, SampleCount, Site, Stories, Unit, Window, is_in_range }
 import ./sun { Bearing, Facing, Hours, Latitude, SampleMinutes, Sky }
 
@@ -50,6 +52,10 @@ spec fn leaves_room(building: Block, lot: Lot) -> Bool {
   }
 }
 
+spec fn faces_out(window: Window, buildings: [Block]) -> Bool {
+  if window.facing is some(facing) { is_open_ahead(window.position, facing.heading, buildings) }
+}
+
 pub fn parse(source: [u8]) -> Site {
   // No window loses its protection to a shadow that can't be real, or to a day that's counted
   // twice.
@@ -57,6 +63,11 @@ pub fn parse(source: [u8]) -> Site {
     (every window in result.windows { is_in_the_open(window.position, result.buildings) })
       and (every building in result.buildings { leaves_room(building, result.lot) })
       and result.dates.all_distinct(date => date)
+  }
+
+  // Nor does one lose it by facing into a wall.
+  claim if succeeds {
+    every window in result.windows { faces_out(window, result.buildings) }
   }
 
   file = json.decode_strict<SiteFile>(source) catch e { fail InvalidSite { reason: "{e}" } }

@@ -1,4 +1,4 @@
-import random
+import random { Rng }
 import time { TimeOfDay }
 
 const valid = [
@@ -140,6 +140,69 @@ test "a window can't be in the seam between two boxes of one building" {
   // It's in the open at the porch's roof, or in the corner beside it.
   expect refusal(`"height": 9}`, porch.replace(`3}`, `1.5}`)) == "accepted"
   expect refusal(`"height": 9}`, porch.replace("[4, 6]", each("[4, 5]", "[5, 6]"))) == "accepted"
+}
+
+// Walls are at whole numbers, so that they often meet each other and the windows.
+fn drawn_building(edit rng: Rng, name: Str, left: Int) -> BuildingEntry {
+  (x, y) = (left + rng.below(3), rng.below(3))
+  BuildingEntry {
+    name,
+    x: (F64(x), F64(x + rng.between(1, 2))),
+    y: (F64(y), F64(y + rng.between(1, 2))),
+    height: F64(rng.between(1, 3)),
+  }
+}
+
+fn drawn_window(edit rng: Rng, left: Int, facing: Bearing?) -> WindowEntry {
+  (x, y, z) = (left + rng.below(5), rng.below(5), rng.below(4))
+  WindowEntry { name: "W", x: F64(x), y: F64(y), z: F64(z), facing, required_samples: 1 }
+}
+
+fn verdict(lot: LotEntry, buildings: [BuildingEntry], window: WindowEntry) -> Text {
+  file = SiteFile { ..json.decode<SiteFile>(valid), lot, buildings, windows: [window] }
+  _ = parse(json.encode(file)) catch e { return e.reason }
+  "accepted"
+}
+
+// A model of being shut in. It gives the boxes around a spot, in order, or none of them if the spot
+// is a hair from the open air.
+fn boxes_around(boxes: [BuildingEntry], x: F64, y: F64, z: F64) -> List<BuildingEntry> {
+  hair = 1e-12
+  nearby = [(x - hair, y - hair), (x - hair, y + hair), (x + hair, y - hair), (x + hair, y + hair)]
+  if not nearby.all(spot => boxes.any(box => box.holds(spot, z))) { return [] }
+  boxes.filter(box => nearby.any(spot => box.holds(spot, z)))
+}
+
+fn BuildingEntry.holds(self, spot: (F64, F64), z: F64) -> Bool {
+  @x.0 < spot.0 < @x.1 and @y.0 < spot.1 < @y.1 and z < @height
+}
+
+test "a window is refused exactly when a short step ahead is inside the buildings" (seed: Int) {
+  var rng = random.new(seed)
+  lot = LotEntry { cell_size: 1.0, story_height: 1.0, max_stories: [[1]] }
+  for _ in 0..100 {
+    buildings = ["A", "B", "C", "D"].map(name => drawn_building(edit rng, name, 10))
+    slip = [0.0, 0.0, 0.00001, 1.0, 45.0, 90.0 * rng.float()][rng.below(6)]
+    quarters = rng.between(-4, 4)
+    facing = 90.0 * F64(quarters) + if rng.between(-4, 3) < quarters { -slip } else { slip }
+    window = drawn_window(edit rng, 10, facing)
+    x = window.x + 0.01 * facing.to_radians().sin()
+    y = window.y + 0.01 * facing.to_radians().cos()
+    ahead = boxes_around(buildings, x, y, window.z)
+
+    reason = verdict(lot, buildings, window)
+    if not boxes_around(buildings, window.x, window.y, window.z).is_empty() {
+      expect reason.starts_with(`the window "W" is inside `)
+    } else if ahead.is_empty() {
+      expect reason == "accepted"
+    } else {
+      expect reason.starts_with(`the window "W" faces into `)
+
+      // The buildings that are named are all in the way, and are enough to shut the spot in.
+      named = buildings.filter(building => reason.contains("\"{building.name}\""))
+      expect not named.is_empty() and boxes_around(named, x, y, window.z) == named
+    }
+  }
 }
 
 test "a building may touch the lot, and stand only on cells of 0 stories" {

@@ -1,7 +1,7 @@
 // Where the sun stands through a day. Times are local solar time, in which the sun is highest at
 // 12:00, so no longitude or time zone is needed.
 import time { Date, TimeOfDay }
-import ./geometry { Component, Direction, Rise, direction_scale }
+import ./geometry { Component, Direction, Heading, Rise, Sign, direction_scale }
 
 pub const minutes_per_day = 24 * 60
 
@@ -26,13 +26,21 @@ pub fn Hours.length(self) -> Duration {
 // The sun at one moment when it's up.
 pub data Sample { date: Date, toward: Direction }
 
-// The way that a wall faces on the plan.
-pub data Facing { x: Component, y: Component }
+// The way that a wall faces on the plan. The heading keeps a turn so slight that x or y rounds to 0.
+pub data Facing { x: Component, y: Component, heading: Heading }
 
 // Takes degrees clockwise from the top of the plan.
 pub fn Facing.new(degrees: Bearing) -> Facing {
   angle = degrees.to_radians()
-  Facing { x: component(angle.sin()), y: component(angle.cos()) }
+  Facing { x: component(angle.sin()), y: component(angle.cos()), heading: heading(degrees) }
+}
+
+// It compares degrees, since in floating point the sine of a half turn isn't 0.
+fn heading(degrees: Bearing) -> Heading {
+  turn = degrees.abs()
+  x: Sign = if turn == 0.0 or turn == 180.0 or turn == 360.0 { 0 } else if turn < 180.0 { 1 } else { -1 }
+  y: Sign = if turn == 90.0 or turn == 270.0 { 0 } else if 90.0 < turn < 270.0 { -1 } else { 1 }
+  Heading { x: if degrees < 0.0 { -x } else { x }, y }
 }
 
 // Each sample is taken in the middle of the period that it stands for.

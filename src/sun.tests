@@ -63,5 +63,13 @@ test "a direction has its full length" (latitude: Latitude, grid_bearing: Bearin
   }
 }
 
-expect Facing(90.0) == Facing { x: direction_scale, y: 0 }
-expect Facing(180.0) == Facing { x: 0, y: -direction_scale }
+expect Facing(90.0) == Facing { x: direction_scale, y: 0, heading: Heading { x: 1, y: 0 } }
+expect Facing(180.0) == Facing { x: 0, y: -direction_scale, heading: Heading { x: 0, y: -1 } }
+expect Facing(89.99999) == Facing { x: direction_scale, y: 0, heading: Heading { x: 1, y: 1 } }
+
+test "a heading has the signs of its facing, at every whole degree" {
+  for degrees in -360..=360 {
+    facing = Facing(F64(degrees))
+    expect facing.heading == Heading { x: facing.x.sign(), y: facing.y.sign() }
+  }
+}
