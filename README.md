@@ -62,6 +62,11 @@ bottom left corner at x = 0, y = 0. x runs to the right, y toward the top, and z
 | `sample_minutes` | The time between samples. The default is 15. |
 | `unit` | `"m"`, the default, or `"ft"`. |
 
+A window that faces into a wall is refused, at any angle: that is, if the spot just in front of it is
+inside an existing building, or shut in between boxes that touch. It may face exactly along an outside
+wall, or over a roof at or below its level. **The program can't notice a wrong `facing` on a window
+that touches no box,** or a wrong one that still points out from the wall, so check those yourself.
+
 ## How sure the answer is
 **Proved,** for the rounded lengths and sun directions that the program works with:
 - A block stops a ray exactly when some point of the ray is inside it.
@@ -78,8 +83,8 @@ bottom left corner at x = 0, y = 0. x runs to the right, y toward the top, and z
 - A ray that an existing building blocks never restricts the new one. A cell only stays below its
   limit for a ray that really reaches a window, and two sites that differ only in blocked rays get the
   same heights and costs.
-- No site is accepted that has a window shut inside existing buildings, a building on a cell that may
-  be built on, or a repeated date.
+- No site is accepted that has a window shut inside existing buildings or facing into them, a building
+  on a cell that may be built on, or a repeated date.
 
 These proofs are about runs that finish. They don't show that every valid site gets a report.
 
@@ -88,7 +93,8 @@ search isn't proved to do that, so its design has to pass the final check before
 If it didn't, the program would stop with a panic.
 
 **Only tested:**
-- Reading the file's values, the other refusals, and that a valid site is accepted.
+- Reading the file's values, including which way a `facing` in degrees points.
+- The other refusals, what each message names, and that a valid site is accepted.
 - The sun's position, and the times that are sampled.
 - The report's text: its layout, the sunshine table, the areas and the ranking.
 - That the search finishes and passes the final check.

@@ -59,13 +59,25 @@ fn Block.fills_beside(self, point: Point, is_right: Bool, is_up: Bool) -> Bool {
 pub fn enclosing(blocks: [Block], point: Point) -> List<Size> {
   claim result.is_empty() == is_in_the_open(point, blocks)
 
+  enclosing_ahead(blocks, point, Heading { x: 0, y: 0 })
+}
+
+// The same, for the spot just ahead of a point.
+pub fn enclosing_ahead(blocks: [Block], point: Point, heading: Heading) -> List<Size> {
+  claim result.is_empty() == is_open_ahead(point, heading, blocks)
+
   var around = List<Size>()
   for (is_right, is_up) in [(false, false), (false, true), (true, false), (true, true)] {
+    if is_behind(heading.x, is_right) or is_behind(heading.y, is_up) { continue }
     index = blocks.find_where(block => block.fills_beside(point, is_right, is_up)) else return []
     around.push_unique(index)
   }
 
   around
+}
+
+fn is_behind(heading: Sign, is_high_side: Bool) -> Bool {
+  if is_high_side { heading < 0 } else { heading > 0 }
 }
 
 // Whether one of the four squares of one step that meet at a point has no block at its height.

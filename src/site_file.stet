@@ -3,7 +3,8 @@
 import json { Json }
 import time { Date }
 import ./geometry {
-  Block, Footprint, Point, Span, enclosing, is_in_the_open, is_open_ahead, steps_per_unit,
+  Block, Footprint, Point, Span, enclosing, enclosing_ahead, is_in_the_open, is_open_ahead,
+  steps_per_unit,
 }
 import ./site { Lot, SampleCount, Site, Stories, Unit, Window, is_in_range }
 import ./sun { Bearing, Facing, Hours, Latitude, SampleMinutes, Sky }
@@ -148,23 +149,38 @@ fn read_building(entry: BuildingEntry, lot: Lot) -> Block {
   block
 }
 
-// A window inside a building would have no sun, and so none to protect.
+// A window that's inside a building, or faces into one, would have little or no sun to protect.
 fn read_window(entry: WindowEntry, file: SiteFile, buildings: [Block]) -> Window {
-  claim if succeeds { is_in_the_open(result.position, buildings) }
+  claim if succeeds {
+    is_in_the_open(result.position, buildings) and faces_out(result, buildings)
+  }
 
   subject = "the window \"{entry.name}\""
   position = Point { x: steps(entry.x), y: steps(entry.y), z: steps(entry.z) }
-  around = enclosing(buildings, position).map(index => "\"{file.buildings[index].name}\"")
+  around = enclosing(buildings, position)
   if not around.is_empty() {
     wall = if around.size == 1 { "the wall" } else { "an outside wall" }
-    fail InvalidSite { reason: "{subject} is inside {around.join(" and ")}. Put it on {wall}" }
+    fail InvalidSite { reason: "{subject} is inside {file.names_of(around)}. Put it on {wall}" }
+  }
+
+  facing = entry.facing.map(Facing.new)
+  if facing is some(front) {
+    ahead = enclosing_ahead(buildings, position, front.heading)
+    if not ahead.is_empty() {
+      advice = `"facing" is in degrees clockwise from the top of the plan`
+      fail InvalidSite { reason: "{subject} faces into {file.names_of(ahead)}. {advice}" }
+    }
   }
 
   required = entry.required_samples
     else file.required_samples
     else fail InvalidSite { reason: "{subject} needs \"required_samples\", its own or the site's" }
 
-  Window { name: entry.name, position, facing: entry.facing.map(Facing.new), required }
+  Window { name: entry.name, position, facing, required }
+}
+
+fn SiteFile.names_of(self, buildings: [Size]) -> Text {
+  buildings.map(index => "\"{@buildings[index].name}\"").join(" and ")
 }
 
 fn BuildingEntry.block(self) -> Block {

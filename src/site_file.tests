@@ -206,7 +206,7 @@ test "a window is refused exactly when a short step ahead is inside the building
 }
 
 test "a building may touch the lot, and stand only on cells of 0 stories" {
-  expect refusal(`[20, 30]`, `[10, 20]`) == "accepted"
+  expect refusal(`[20, 30]`, `[10, 19]`) == "accepted"
   expect refusal(`[0, 10], "y": [20, 30]`, `[5, 10], "y": [5, 20]`) == "accepted"
   expect refusal(`[20, 30]`, `[9, 20]`)
     .starts_with(`the building "Flats" stands on row 1, column 1 of the lot.`)

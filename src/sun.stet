@@ -26,7 +26,8 @@ pub fn Hours.length(self) -> Duration {
 // The sun at one moment when it's up.
 pub data Sample { date: Date, toward: Direction }
 
-// The way that a wall faces on the plan. The heading keeps a turn so slight that x or y rounds to 0.
+// The way that a wall faces on the plan. The heading keeps a turn so slight that x or y rounds
+// to 0.
 pub data Facing { x: Component, y: Component, heading: Heading }
 
 // Takes degrees clockwise from the top of the plan.
@@ -38,7 +39,14 @@ pub fn Facing.new(degrees: Bearing) -> Facing {
 // It compares degrees, since in floating point the sine of a half turn isn't 0.
 fn heading(degrees: Bearing) -> Heading {
   turn = degrees.abs()
-  x: Sign = if turn == 0.0 or turn == 180.0 or turn == 360.0 { 0 } else if turn < 180.0 { 1 } else { -1 }
+  x: Sign = if turn == 0.0 or turn == 180.0 or turn == 360.0 {
+    0
+  } else if turn < 180.0 {
+    1
+  } else {
+    -1
+  }
+
   y: Sign = if turn == 90.0 or turn == 270.0 { 0 } else if 90.0 < turn < 270.0 { -1 } else { 1 }
   Heading { x: if degrees < 0.0 { -x } else { x }, y }
 }
