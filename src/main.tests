@@ -118,3 +118,54 @@ test "a window may face along its wall, out from it, or over a roof" with scenar
 
   with_tool(() => { expect run_command("-", input) == CommandResult { stdout } })
 }
+
+test "a window that the new building could swallow is refused" with scenarios {
+  parlor = `"x": 19, "y": 39, "z": 1.5`
+  between_cells = [
+    `{"latitude": 40.7, "dates": ["2027-12-21"], "sample_minutes": 30, "required_samples": 10,`,
+    `"lot": {"cell_size": 5, "story_height": 3, "max_stories": [[6, 2, 6]]}, "buildings": [],`,
+    `"windows": [{"name": "Attic", "x": 5, "y": 2, "z": 4.5}]}`,
+  ].join("\n")
+
+  inside = "would be inside the new building, on"
+  advice = "of the lot. Move the window, or give that cell 0 stories"
+  with_tool(() => {
+    expect run_command("-", input: elm_street.replace(parlor, parlor.replace("39", "19")))
+      == refused("the window \"4 Elm parlor\" {inside} row 2, column 4 {advice}")
+    expect run_command("-", input: between_cells)
+      == refused("the window \"Attic\" {inside} row 1, column 1 {advice}")
+  })
+}
+
+test "a window may be on the lot line, on a cell of 0 stories or on a new roof" with scenarios {
+  input = [
+    `{"latitude": 40.7, "dates": ["2027-12-21"], "sample_minutes": 30, "required_samples": 10,`,
+    `"lot": {"cell_size": 5, "story_height": 3, "max_stories": [[4, 0, 2], [4, 4, 4]]},`,
+    `"buildings": [{"name": "Next door", "x": [-6, 0], "y": [0, 10], "height": 6}], "windows": [`,
+    `{"name": "Lot line", "x": 15, "y": 1.2, "z": 1.5, "facing": 90, "required_samples": 3},`,
+    `{"name": "Courtyard", "x": 7.3, "y": 8.6, "z": 0, "required_samples": 6},`,
+    `{"name": "Terrace", "x": 12.1, "y": 8.2, "z": 6, "required_samples": 8}]}`,
+  ].join("\n")
+
+  stdout = """
+    Largest floor area found: 250 m², of the 450 m² that the height limits allow
+
+    Allowed heights, in stories of 3 m on cells of 5 m
+    4  .  2
+    4  0  0
+
+    Sunshine, in samples of 30 minutes
+    Window     Required  Before  After
+    Lot line          3       9      9
+    Courtyard         6      15      7
+    Terrace           8      18     15
+
+    Windows that cost the most floor area, as estimated by searching again
+    Window     Gained if it's waived  Lost if it's the only one
+    Courtyard                 150 m²                     200 m²
+    Terrace                     0 m²                      50 m²
+
+    """
+
+  with_tool(() => { expect run_command("-", input) == CommandResult { stdout } })
+}

@@ -205,6 +205,11 @@ test "a window is refused exactly when a short step ahead is inside the building
   }
 }
 
+test "a window may be in a neighbor's wall that stands on the lot line" {
+  on_the_line = valid.replace("[20, 30]", "[10, 30]").replace(`"x": 5, "y": 20`, `"x": 2, "y": 10`)
+  expect parse(on_the_line).windows[0].position == Point { x: 2000, y: 10_000, z: 1500 }
+}
+
 test "a building may touch the lot, and stand only on cells of 0 stories" {
   expect refusal(`[20, 30]`, `[10, 19]`) == "accepted"
   expect refusal(`[0, 10], "y": [20, 30]`, `[5, 10], "y": [5, 20]`) == "accepted"
