@@ -6,7 +6,7 @@ import ./geometry {
   Block, Footprint, Point, Span, enclosing, enclosing_ahead, is_in_the_open, is_open_ahead,
   steps_per_unit,
 }
-import ./site { Lot, SampleCount, Site, Stories, Unit, Window, is_in_range }
+import ./site { Lot, SampleCount, Site, Stories, Unit, Window, is_in_range, is_within_limits }
 import ./sun { Bearing, Facing, Hours, Latitude, SampleMinutes, Sky }
 
 pub data InvalidSite { reason: Text }
@@ -69,6 +69,17 @@ pub fn parse(source: [u8]) -> Site {
   // Nor does one lose it by facing into a wall.
   claim if succeeds {
     every window in result.windows { faces_out(window, result.buildings) }
+  }
+
+  // No building that the limits allow could swallow one.
+  claim if succeeds {
+    every stories: [Stories] {
+      if is_within_limits(result.lot, stories) {
+        every window in result.windows {
+          is_in_the_open(window.position, result.lot.blocks(stories))
+        }
+      }
+    }
   }
 
   file = json.decode_strict<SiteFile>(source) catch e { fail InvalidSite { reason: "{e}" } }

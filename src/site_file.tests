@@ -205,6 +205,50 @@ test "a window is refused exactly when a short step ahead is inside the building
   }
 }
 
+// The cells at their limits, in reading order, each named for its place.
+fn largest_building(lot: LotEntry) -> List<BuildingEntry> {
+  var cells = List<BuildingEntry>()
+  for row, limits in lot.max_stories {
+    top = F64(lot.max_stories.size - row) * lot.cell_size
+    for column, stories in limits {
+      if stories == 0 { continue }
+      left = F64(column) * lot.cell_size
+      cells.push(BuildingEntry {
+        name: "row {row + 1}, column {column + 1}",
+        x: (left, left + lot.cell_size),
+        y: (top - lot.cell_size, top),
+        height: F64(stories) * lot.story_height,
+      })
+    }
+  }
+
+  cells
+}
+
+test "a window is refused exactly when the lot's cells alone could shut it in" (seed: Int) {
+  var rng = random.new(seed)
+  for _ in 0..100 {
+    (rows, columns) = (rng.between(1, 4), rng.between(1, 4))
+    lot = LotEntry {
+      cell_size: F64(rng.between(1, 3)),
+      story_height: 0.5 * F64(rng.between(1, 3)),
+      max_stories: List.filled_by(rows, _ => List.filled_by(columns, _ => rng.below(5))),
+    }
+
+    // Its wall is on the lot's left edge.
+    neighbor = BuildingEntry { name: "Next door", x: (-5.0, 0.0), y: (0.0, 12.0), height: 9.0 }
+    window = drawn_window(edit rng, 0, if rng.below(2) == 0 { none } else { 90.0 })
+    around = boxes_around(largest_building(lot), window.x, window.y, window.z)
+
+    reason = verdict(lot, [neighbor], window)
+    if around.first() is some(cell) {
+      expect reason.contains("\"W\" would be inside the new building, on {cell.name} of the lot")
+    } else {
+      expect reason == "accepted"
+    }
+  }
+}
+
 test "a window may be in a neighbor's wall that stands on the lot line" {
   on_the_line = valid.replace("[20, 30]", "[10, 30]").replace(`"x": 5, "y": 20`, `"x": 2, "y": 10`)
   expect parse(on_the_line).windows[0].position == Point { x: 2000, y: 10_000, z: 1500 }
