@@ -7,9 +7,6 @@
 - **What does a window "cost"?** It's taken as the floor area that could be added if that window's
   requirement alone were waived. Windows that need the same gap each cost little by that measure, so
   the report also gives the area that each would cost if it were the only window.
-- **Should a window that stands on a cell that may be built on be refused?** It's accepted, and the
-  building is cut away for its rays. That suits a courtyard's sunny spot, but a mistyped position
-  costs floor area with no warning.
 
 ## Rules that must always hold
 1. My window keeps at least its required count of sunny samples.
@@ -19,7 +16,8 @@
 5. The sunshine that's printed is the sunshine that the printed heights leave. No ray is counted
    that passes through a building, or through the seam between two that touch.
 6. No floor is given up for nothing: one more story on any cell would break one of the rules above.
-7. No site is accepted with a window that faces into the wall that it's on.
+7. No site is accepted with a window that faces into the wall that it's on, or that the new
+   building could swallow.
 
 ## Other rules
 - The ground is level, and a window is one point. The sun is a point too, with no refraction, and its

@@ -67,6 +67,12 @@ inside an existing building, or shut in between boxes that touch. It may face ex
 wall, or over a roof at or below its level. **The program can't notice a wrong `facing` on a window
 that touches no box,** or a wrong one that still points out from the wall, so check those yourself.
 
+A window is also refused if it would be inside the new building, or shut in between its cells, with
+every cell built to its limit. The message names the first such cell, counting rows and columns from
+1 at the top left. A window may be on the lot line, even in a neighbor's wall there, or on an outer
+wall or a roof of that largest building, or above it. To protect a spot in a courtyard, give its cell
+0 stories.
+
 ## How sure the answer is
 **Proved,** for the rounded lengths and sun directions that the program works with:
 - A block stops a ray exactly when some point of the ray is inside it.
@@ -85,6 +91,8 @@ that touches no box,** or a wrong one that still points out from the wall, so ch
   same heights and costs.
 - No site is accepted that has a window shut inside existing buildings or facing into them, a building
   on a cell that may be built on, or a repeated date.
+- No site is accepted that has a window which the lot's cells could shut in, at any heights within
+  their limits.
 
 These proofs are about runs that finish. They don't show that every valid site gets a report.
 

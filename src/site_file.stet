@@ -112,7 +112,7 @@ pub fn parse(source: [u8]) -> Site {
 
   lot = read_lot(file.lot)
   buildings = file.buildings.map(entry => read_building(entry, lot))
-  windows = file.windows.map(entry => read_window(entry, file, buildings))
+  windows = file.windows.map(entry => read_window(entry, file, buildings, lot))
   Site {
     unit: file.unit,
     lot,
@@ -151,7 +151,7 @@ fn read_building(entry: BuildingEntry, lot: Lot) -> Block {
   block = entry.block()
   for cell, stories in lot.max_stories {
     if stories > 0 and block.footprint.overlaps(lot.footprint(cell)) {
-      place = "row {cell / lot.columns + 1}, column {cell % lot.columns + 1} of the lot"
+      place = cell_name(lot, cell)
       advice = "Give that cell 0 stories if the building stays, or leave the building out"
       fail InvalidSite { reason: "the building \"{entry.name}\" stands on {place}. {advice}" }
     }
@@ -161,9 +161,12 @@ fn read_building(entry: BuildingEntry, lot: Lot) -> Block {
 }
 
 // A window that's inside a building, or faces into one, would have little or no sun to protect.
-fn read_window(entry: WindowEntry, file: SiteFile, buildings: [Block]) -> Window {
+// One that's inside the lot is taken for a slip, which would leave the real window unprotected.
+fn read_window(entry: WindowEntry, file: SiteFile, buildings: [Block], lot: Lot) -> Window {
   claim if succeeds {
-    is_in_the_open(result.position, buildings) and faces_out(result, buildings)
+    is_in_the_open(result.position, buildings)
+      and faces_out(result, buildings)
+      and is_in_the_open(result.position, lot.blocks(lot.max_stories))
   }
 
   subject = "the window \"{entry.name}\""
@@ -172,6 +175,12 @@ fn read_window(entry: WindowEntry, file: SiteFile, buildings: [Block]) -> Window
   if not around.is_empty() {
     wall = if around.size == 1 { "the wall" } else { "an outside wall" }
     fail InvalidSite { reason: "{subject} is inside {file.names_of(around)}. Put it on {wall}" }
+  }
+
+  if enclosing(lot.blocks(lot.max_stories), position).min() is some(cell) {
+    place = cell_name(lot, cell)
+    advice = "Move the window, or give that cell 0 stories"
+    fail InvalidSite { reason: "{subject} would be inside the new building, on {place}. {advice}" }
   }
 
   facing = entry.facing.map(Facing.new)
@@ -188,6 +197,10 @@ fn read_window(entry: WindowEntry, file: SiteFile, buildings: [Block]) -> Window
     else fail InvalidSite { reason: "{subject} needs \"required_samples\", its own or the site's" }
 
   Window { name: entry.name, position, facing, required }
+}
+
+fn cell_name(lot: Lot, cell: Size) -> Text {
+  "row {cell / lot.columns + 1}, column {cell % lot.columns + 1} of the lot"
 }
 
 fn SiteFile.names_of(self, buildings: [Size]) -> Text {
