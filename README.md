@@ -108,6 +108,7 @@ If it didn't, the program would stop with a panic.
 - That the search finishes and passes the final check.
 - That the area and the costs equal those from trying every design, on drawn lots of up to six cells.
   Some are low, with neighbors on every side, and some are tall, under a real sun.
+- That `--effort` improves the costs, on one site.
 
 Scripts also trace the printed heights again by other formulas, for one lot of 400 cells and for 60
 small ones at many latitudes and bearings.
@@ -115,8 +116,10 @@ small ones at many latitudes and bearings.
 **Not guaranteed, on a lot of any size:** a larger design may exist, and the costs are estimates from
 shorter searches. A waiver may gain more or less than is shown, and a window alone may take less.
 Of 1,000 small, tall lots, all got their largest design, and 2 had a cost that was off by up to five
-stories. On one lot of 400 cells, a full search raised the top seven waivers' gains by up to 15%. Use
-`--effort` for a figure that matters.
+stories. A miss can be far larger. On [a strip of ten cells](examples/strip.json), waiving window C is
+said to gain 16 m², which is 18 stories short of the true 304 m² that `--effort 20` finds. On one lot
+of 400 cells, a full search raised the top seven waivers' gains by up to 15%. Use `--effort` for a
+figure that matters.
 
 On four cores, with two dates and samples of 10 minutes, 400 cells with 96 windows take about 4
 seconds, and 1,600 cells with 300 windows take about a minute. The time grows faster than the number

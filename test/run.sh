@@ -1,5 +1,5 @@
 #!/bin/sh
-# Runs the built program, $PROGRAM, on the README's example.
+# Runs the built program, $PROGRAM, on the README's examples.
 set -e
 
 examples="$(dirname "$0")/../examples"
@@ -10,6 +10,13 @@ diff "$examples/elm-street.txt" report
 # A far longer search finds no more floor area.
 "$PROGRAM" --effort 20 - < "$examples/elm-street.json" > longer
 test "$(head -n 1 longer)" = "$(head -n 1 report)"
+
+# On the strip, only a longer search finds what waiving C gains. If the default ever finds it too,
+# this no longer shows that the effort reaches the costs, and needs a harder site.
+"$PROGRAM" "$examples/strip.json" > estimate
+grep -q "^C  *16 m²" estimate
+"$PROGRAM" "$examples/strip.json" --effort 20 > longer
+diff "$examples/strip-effort-20.txt" longer
 
 # A report that can't be written isn't taken for a whole one.
 if [ -w /dev/full ]; then
