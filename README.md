@@ -108,7 +108,7 @@ If it didn't, the program would stop with a panic.
 - That the search finishes and passes the final check.
 - That the area and the costs equal those from trying every design, on drawn lots of up to six cells.
   Some are low, with neighbors on every side, and some are tall, under a real sun.
-- That `--effort` improves the costs, on one site.
+- That `--effort` finds a larger design on one site, and a better cost on another.
 
 Scripts also trace the printed heights again by other formulas, for one lot of 400 cells and for 60
 small ones at many latitudes and bearings.

@@ -46,6 +46,9 @@ data Trial { cost: Cost, restored: List<Stories> }
 fn try_waiving(problem: Problem, stories: [Stories], window: Size, effort: Effort) -> Trial {
   claim result.restored == stories or is_full(problem, result.restored)
 
+  // None of its searches stays short when more effort is asked for.
+  claim before adapted_design(_, _, steps) { steps >= effort * repair_steps }
+
   if problem.demands[window].needed == 0 {
     return Trial { cost: Cost { if_waived: 0, alone: 0 }, restored: stories }
   }

@@ -49,6 +49,25 @@ test "a window takes one deep gap, where that costs less than two" {
   expect design(site).sum() == 92
 }
 
+// If the default ever finds as much, this needs a harder site.
+test "more effort finds a larger design" {
+  site = site_file.parse(
+    [
+      `{"latitude": 36, "dates": ["2027-02-01", "2027-06-21"],`,
+      `"lot": {"cell_size": 4, "story_height": 3, "max_stories":`,
+      `[[30, 30, 30, 30, 30, 30, 30, 30, 30, 30], [30, 30, 30, 30, 30, 30, 30, 30, 30, 30]]},`,
+      `"windows": [`,
+      `{"name": "A", "x": 35.5, "y": 21, "z": 1.5, "facing": 180, "required_samples": 41},`,
+      `{"name": "B", "x": 26.5, "y": 21, "z": 1.5, "facing": 180, "required_samples": 41},`,
+      `{"name": "C", "x": 32.5, "y": 21, "z": 4.5, "facing": 180, "required_samples": 45},`,
+      `{"name": "D", "x": 25.5, "y": 21, "z": 1.5, "facing": 180, "required_samples": 42},`,
+      `{"name": "E", "x": 23.5, "y": 21, "z": 4.5, "facing": 180, "required_samples": 38}]}`,
+    ].join("\n")
+  )
+
+  expect largest_design(Problem(site), 2).sum() > design(site).sum()
+}
+
 test "on a small lot, no design is larger than the one that's found" (seed: Int) {
   site = each(random_sites(seed))
   expect design(site).sum() == model.largest_total(site)

@@ -67,6 +67,10 @@ pub fn Study.new(site: Site, effort: Effort) -> Study {
     }
   }
 
+  // Both the design and the costs get the effort that was asked for.
+  claim before search.largest_design(_, given) { given == effort }
+  claim before with_costs(_, _, given) { given == effort }
+
   problem = Problem(site)
   found = with_costs(problem, search.largest_design(problem, effort), effort)
   design =
