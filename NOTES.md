@@ -1,12 +1,7 @@
 # Notes
 
 ## Open questions about the spec
-- **Is a window's required count for all the test dates together, or for each one?** It's taken as one
-  count over all of them. So a window may lose its winter sun if it keeps enough in spring. The
-  report shows each date, so that this can be seen. To protect one date, list only that date.
-- **What does a window "cost"?** It's taken as the floor area that could be added if that window's
-  requirement alone were waived. Windows that need the same gap each cost little by that measure, so
-  the report also gives the area that each would cost if it were the only window.
+None.
 
 ## Rules that must always hold
 1. My window keeps at least its required count of sunny samples.
@@ -24,6 +19,9 @@
   declination for a whole date is the one at noon UTC.
 - A sample is taken in the middle of its period, and only if the sun is up then. A part of a period
   that's left at the end of the hours isn't sampled.
+- "24:00" is refused as the end of the hours.
+- As the required count is over all the dates together, a window may lose its winter sun if it keeps
+  enough in spring. To protect one date, list only that date.
 - A ray that touches a wall or a corner is blocked. One that just touches the edge of a roof isn't.
 - Lengths are rounded to a thousandth of the unit. They go up to 1,000,000, as do the lot's width,
   depth and height, so that the geometry can be exact.
