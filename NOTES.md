@@ -4,15 +4,19 @@
 None.
 
 ## Rules that must always hold
-1. My window keeps at least its required count of sunny samples.
-2. If my window is already below that count, it loses none of the sun that it has.
+1. My window keeps at least its plain count of sunny samples, if it has one. Under each rule that
+   covers it, it also keeps that rule's count of that rule's samples. Sun at other times never makes
+   up for them.
+2. If my window is already below one of those counts, it loses none of the sun that counts toward it.
 3. Sun that an existing building already blocks never makes the new building smaller.
 4. Every cell gets a whole number of stories, standing on the ground, and no more than its limit.
 5. The sunshine that's printed is the sunshine that the printed heights leave. No ray is counted
    that passes through a building, or through the seam between two that touch.
 6. No floor is given up for nothing: one more story on any cell would break one of the rules above.
 7. No site is accepted with a window that faces into the wall that it's on, or that the new
-   building could swallow.
+   building could swallow, or that has no plain count and no rule.
+8. A site with no rules, or an empty list of them, gets the report that it got before there were
+   rules, and as fast.
 
 ## Other rules
 - The ground is level, and a window is one point. The sun is a point too, with no refraction, and its
@@ -20,8 +24,13 @@ None.
 - A sample is taken in the middle of its period, and only if the sun is up then. A part of a period
   that's left at the end of the hours isn't sampled.
 - "24:00" is refused as the end of the hours.
-- As the required count is over all the dates together, a window may lose its winter sun if it keeps
-  enough in spring. To protect one date, list only that date.
+- As a count is over all of its dates together, a window may lose its winter sun if it keeps enough
+  in spring. To protect one date, give it a rule of its own.
+- A rule counts a sample by the moment when it's taken. So its hours may be shorter than a sample's
+  period, if they hold the middle of one.
+- A rule may require more samples than it counts. Its windows are then already below, and lose none.
+- A rule's names for windows have to match letter for letter. A rule may share a name with a window.
+- In the sunshine table, "already below, loses none" is about the plain count alone.
 - A ray that touches a wall or a corner is blocked. One that just touches the edge of a roof isn't.
 - Lengths are rounded to a thousandth of the unit. They go up to 1,000,000, as do the lot's width,
   depth and height, so that the geometry can be exact.
@@ -30,4 +39,4 @@ None.
   the hours are shorter than one sample, or if it has a field that isn't known.
 - A site is refused if the sun is down at every sample, unless all its dates are in a polar night.
   Then no window has sun to lose, and the lot is built to its limits.
-- The table of costs leaves out the windows that cost nothing. Ties keep the file's order.
+- The tables of costs leave out the windows and rules that cost nothing. Ties keep the file's order.
