@@ -6,10 +6,10 @@ import ./site { Site, Stories, is_within_limits }
 import ./sunshine { is_protected }
 
 // The space that a ray needs above the lot. It has a cap for each cell that could block the ray,
-// in the cells' order.
-pub data Corridor { window: Size, caps: List<Cap> }
+// in the cells' order. Its owner is the position of the demand that it counts toward.
+pub data Corridor { owner: Size, caps: List<Cap> }
 
-// A window's corridors, which are `first..end`, and how many of them have to stay open.
+// The corridors `first..end`, and how many of them have to stay open.
 pub data Demand { first: Size, end: Size, needed: Size }
 
 // A cap, as its cell sees it.
@@ -28,10 +28,10 @@ pub type Problem {
     are_crossings_of(crossings, cell, @corridors) and is_lowest_first(crossings)
   }
 
-// Whether a design leaves this window as many clear corridors as it needs.
-pub spec fn Problem.is_met(self, window: Int, stories: [Stories]) -> Bool {
+// Whether a design leaves this demand as many clear corridors as it needs.
+pub spec fn Problem.is_met(self, owner: Int, stories: [Stories]) -> Bool {
   opaque
-  @demands.get(window) is some(demand)
+  @demands.get(owner) is some(demand)
     and demand.first <= demand.end <= @corridors.size
     and @corridors[demand.first..demand.end].count(corridor => fits_under(stories, corridor.caps))
       >= demand.needed
@@ -54,28 +54,28 @@ pub fn Problem.new(site: Site) -> Problem {
   gather(site.lot.max_stories, trace_site(site))
 }
 
-// The same problem, with the other windows' requirements waived.
+// The same problem, with the other demands waived.
 pub fn Problem.protecting(self, is_kept: pure fn(Size) -> Bool) -> Problem {
   claim result.max_stories == @max_stories and result.demands.size == @demands.size
   claim every stories: List<Stories> {
-    every window in 0..@demands.size {
-      result.is_met(window, stories) == (@is_met(window, stories) or not is_kept(window))
+    every owner in 0..@demands.size {
+      result.is_met(owner, stories) == (@is_met(owner, stories) or not is_kept(owner))
     }
   }
 
-  exposures = List.filled_by(@demands.size, window => {
-    if is_kept(window) { @exposure(window) } else { Exposure { rays: [], needed: 0 } }
+  exposures = List.filled_by(@demands.size, owner => {
+    if is_kept(owner) { @exposure(owner) } else { Exposure { rays: [], needed: 0 } }
   })
 
   gather(@max_stories, exposures)
 }
 
-fn Problem.exposure(self, window: Size) -> Exposure {
-  require window < @demands.size
+fn Problem.exposure(self, owner: Size) -> Exposure {
+  require owner < @demands.size
   claim result.is_well_formed(@max_stories)
-  claim every stories: List<Stories> { result.is_met(stories) == @is_met(window, stories) }
+  claim every stories: List<Stories> { result.is_met(stories) == @is_met(owner, stories) }
 
-  Demand { first, end, needed } = @demands[window]
+  Demand { first, end, needed } = @demands[owner]
   Exposure { rays: @corridors[first..end].map(corridor => corridor.caps), needed }
 }
 
@@ -89,18 +89,16 @@ fn gather(max_stories: [Stories], exposures: [Exposure]) -> Problem {
   proved require every exposure in exposures { exposure.is_well_formed(max_stories) }
   claim result.max_stories == max_stories and result.demands.size == exposures.size
   claim every stories: List<Stories> {
-    every window, exposure in exposures {
-      result.is_met(window, stories) == exposure.is_met(stories)
-    }
+    every owner, exposure in exposures { result.is_met(owner, stories) == exposure.is_met(stories) }
   }
 
   var corridors = List<Corridor>(), demands = List<Demand>()
-  for window, exposure in exposures {
-    invariant demands.size == window and are_grouped(corridors, demands)
+  for owner, exposure in exposures {
+    invariant demands.size == owner and are_grouped(corridors, demands)
     invariant every done, demand in demands { is_listed(exposures[done], done, demand, corridors) }
 
     first = corridors.size
-    corridors.append(exposure.rays.map(caps => Corridor { window, caps }))
+    corridors.append(exposure.rays.map(caps => Corridor { owner, caps }))
     demands.push(Demand { first, end: corridors.size, needed: exposure.needed })
   }
 

@@ -1,7 +1,7 @@
 import ./sample_sites { house, lot, sample, three_cells }
 
 fn over(cell: Size, stories: Stories) -> Corridor {
-  Corridor { window: 0, caps: [Cap { cell, stories }] }
+  Corridor { owner: 0, caps: [Cap { cell, stories }] }
 }
 
 test "each ray caps the cells that it crosses, in whole stories" {

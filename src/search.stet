@@ -1,8 +1,8 @@
 // Chooses which corridors to keep open, so that as many stories as possible fit under them.
 //
 // It uses simulated annealing. A cell only rises once every corridor over it has moved, and those
-// usually belong to many windows, so swapping one corridor at a time gets stuck. Instead, a step
-// picks a cell and a height for it, closes all the corridors in its way, and gives their windows
+// usually belong to many demands, so swapping one corridor at a time gets stuck. Instead, a step
+// picks a cell and a height for it, closes all the corridors in its way, and gives their demands
 // the cheapest replacements.
 //
 // The cheapest replacements lie beside the corridors that are already open, so alone they'd never
@@ -44,7 +44,7 @@ pub fn largest_design(problem: Problem, effort: Effort) -> List<Stories> {
 }
 
 // One more run, from a design that was made for a similar problem. If that design already
-// leaves every window enough, the result is at least as large.
+// meets every demand, the result is at least as large.
 pub fn adapted_design(problem: Problem, start: [Stories], steps: Int) -> List<Stories> {
   claim is_full(problem, result)
 
@@ -65,10 +65,10 @@ fn anneal(problem: Problem, start: [Stories], steps: Int, run: Int) -> List<Stor
   topped_up(problem, annealer.run(steps))
 }
 
-// Gives each window the corridors that a design leaves clear, and then the cheapest of the rest.
+// Gives each demand the corridors that a design leaves clear, and then the cheapest of the rest.
 fn Annealer.start_from(edit self, stories: [Stories]) {
   var shortfalls = List<(Size, Int)>()
-  for window, demand in @problem.demands {
+  for owner, demand in @problem.demands {
     var missing = demand.needed
     for corridor in demand.first..demand.end {
       if missing > 0 and @problem.corridors[corridor].clears(stories) {
@@ -77,12 +77,12 @@ fn Annealer.start_from(edit self, stories: [Stories]) {
       }
     }
 
-    shortfalls.push((window, missing))
+    shortfalls.push((owner, missing))
   }
 
   @rng.shuffle(edit shortfalls)
-  for (window, missing) in shortfalls {
-    for _ in 0..missing { _ = @open_cheapest(window) }
+  for (owner, missing) in shortfalls {
+    for _ in 0..missing { _ = @open_cheapest(owner) }
   }
 }
 
@@ -123,8 +123,8 @@ fn Annealer.try_raising(edit self, cell: Size, least_total: F64) {
   is_leap = @rng.below(steps_per_leap) == 0
   var opened = List<Size>()
   for index, corridor in closed {
-    window = @problem.corridors[corridor].window
-    opened.push(if is_leap and index == 0 { @open_random(window) } else { @open_cheapest(window) })
+    owner = @problem.corridors[corridor].owner
+    opened.push(if is_leap and index == 0 { @open_random(owner) } else { @open_cheapest(owner) })
     if F64(@selection.total) < least_total {
       for replacement in opened { @selection.close(replacement) }
       for original in closed { @selection.open(original) }
@@ -149,9 +149,9 @@ fn Annealer.evict(edit self, cell: Size, stories: Stories) -> List<Size> {
   closed
 }
 
-// The window has to have a closed corridor, as it does once one has been evicted.
-fn Annealer.open_random(edit self, window: Size) -> Size {
-  demand = @problem.demands[window]
+// The demand has to have a closed corridor, as it does once one has been evicted.
+fn Annealer.open_random(edit self, owner: Size) -> Size {
+  demand = @problem.demands[owner]
   loop {
     corridor = @rng.between(demand.first, demand.end - 1)
     if @selection.is_open[corridor] { continue }
@@ -160,18 +160,18 @@ fn Annealer.open_random(edit self, window: Size) -> Size {
   }
 }
 
-// It only takes a corridor that was just evicted if the window has no other.
-fn Annealer.open_cheapest(edit self, window: Size) -> Size {
-  corridor = @cheapest(window, is_evicted: false)
-    else @cheapest(window, is_evicted: true)
-    else panic("a window needs no more corridors than it has")
+// It only takes a corridor that was just evicted if the demand has no other.
+fn Annealer.open_cheapest(edit self, owner: Size) -> Size {
+  corridor = @cheapest(owner, is_evicted: false)
+    else @cheapest(owner, is_evicted: true)
+    else panic("a demand needs no more corridors than it has")
   @selection.open(corridor)
   corridor
 }
 
 // The closed corridor that would remove the fewest stories. A random start breaks ties.
-fn Annealer.cheapest(edit self, window: Size, is_evicted: Bool) -> Size? {
-  demand = @problem.demands[window]
+fn Annealer.cheapest(edit self, owner: Size, is_evicted: Bool) -> Size? {
+  demand = @problem.demands[owner]
   var best: Size? = none, least = Int.max_value()
   var corridor = @rng.between(demand.first, demand.end - 1)
   for _ in demand.first..demand.end {

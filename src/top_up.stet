@@ -5,7 +5,7 @@ import ./exposure { fits_under }
 import ./problem { Crossing, Demand, Problem, are_crossings_of }
 import ./site { Stories }
 
-// Whether each cell is at its limit, or would leave a window short with one more story.
+// Whether each cell is at its limit, or would leave a demand short with one more story.
 pub spec fn is_full(problem: Problem, stories: [Stories]) -> Bool {
   opaque
   stories.size == problem.max_stories.size
@@ -18,16 +18,16 @@ pub spec fn is_stuck(problem: Problem, stories: [Stories], cell: Int) -> Bool {
   require 0 <= cell < stories.size, stories.size == problem.max_stories.size
 
   if stories[cell] >= problem.max_stories[cell] { return true }
-  any window in 0..problem.demands.size {
-    not problem.is_met(window, stories.with_item_at(cell, stories[cell] + 1))
+  any owner in 0..problem.demands.size {
+    not problem.is_met(owner, stories.with_item_at(cell, stories[cell] + 1))
   }
 }
 
-// Which corridors a design leaves clear, and how many of them each window could do without.
+// Which corridors a design leaves clear, and how many of them each demand could do without.
 type Ledger { is_clear: List<Bool>, spare: List<Int> }
 
-// Raises each cell in turn as far as the windows can spare. Raising a cell never gives a window
-// more sun, so after one pass no cell can take another story.
+// Raises each cell in turn as far as the demands can spare. Raising a cell never clears a
+// corridor, so after one pass no cell can take another story.
 pub fn topped_up(problem: Problem, take stories: List<Stories>) -> List<Stories> {
   require stories.size == problem.max_stories.size
   claim is_full(problem, result)
@@ -61,7 +61,7 @@ fn Ledger.new(problem: Problem, stories: [Stories]) -> Ledger {
   Ledger { is_clear, spare }
 }
 
-// The most stories that a cell can have before some window loses more than it can spare.
+// The most stories that a cell can have before some demand loses more than it can spare.
 fn Ledger.highest(self, problem: Problem, cell: Size) -> Stories {
   proved require cell < problem.max_stories.size and @adds_up(problem)
   claim result == problem.max_stories[cell] or @is_overspent_above(problem, cell, result)
@@ -70,17 +70,17 @@ fn Ledger.highest(self, problem: Problem, cell: Size) -> Stories {
   spec var left = @is_clear
   for index, crossing in problem.crossings[cell] {
     invariant is_without(left, @is_clear, problem.crossings[cell][..index])
-    invariant every window, demand in problem.demands {
-      surplus(demand, left) == @spare[window] - lost[window]
+    invariant every owner, demand in problem.demands {
+      surplus(demand, left) == @spare[owner] - lost[owner]
     }
 
     if not @is_clear[crossing.corridor] { continue }
-    window = problem.corridors[crossing.corridor].window
-    lost[window] += 1
+    owner = problem.corridors[crossing.corridor].owner
+    lost[owner] += 1
     proof one_less_clear(problem, left, crossing.corridor)
     spec left = left.with_item_at(crossing.corridor, false)
-    if lost[window] > @spare[window] {
-      proof one_too_many(problem, self, cell, index, left, window)
+    if lost[owner] > @spare[owner] {
+      proof one_too_many(problem, self, cell, index, left, owner)
       return crossing.stories
     }
   }
@@ -100,6 +100,6 @@ fn Ledger.block_below(edit self, problem: Problem, cell: Size, height: Stories) 
     proof one_more_crossing(problem, cell, index, @is_clear, old @is_clear)
     if not @is_clear[crossing.corridor] { continue }
     @is_clear[crossing.corridor] = false
-    @spare[problem.corridors[crossing.corridor].window] -= 1
+    @spare[problem.corridors[crossing.corridor].owner] -= 1
   }
 }

@@ -1,13 +1,13 @@
 // How a Problem's lists agree with each other.
 part of problem
 
-// Each demand's range holds exactly its window's corridors, and at least as many as it needs.
+// Each demand's range holds exactly the corridors that it owns, and at least as many as it needs.
 pub spec fn are_grouped(corridors: [Corridor], demands: [Demand]) -> Bool {
-  (every corridor in corridors { corridor.window < demands.size })
-    and every window, demand in demands {
+  (every corridor in corridors { corridor.owner < demands.size })
+    and every owner, demand in demands {
       demand.first + demand.needed <= demand.end <= corridors.size
         and every index, corridor in corridors {
-          (corridor.window == window) == (demand.first <= index < demand.end)
+          (corridor.owner == owner) == (demand.first <= index < demand.end)
         }
     }
 }
@@ -58,12 +58,12 @@ proof fn order_is_ignored(before: [Crossing], after: [Crossing], cell: Int, corr
   claim are_crossings_of(after, cell, corridors)
 }
 
-spec fn is_listed(exposure: Exposure, window: Int, demand: Demand, corridors: [Corridor]) -> Bool {
+spec fn is_listed(exposure: Exposure, owner: Int, demand: Demand, corridors: [Corridor]) -> Bool {
   demand.needed == exposure.needed
     and demand.end == demand.first + exposure.rays.size
     and demand.end <= corridors.size
     and every index in demand.first..demand.end {
-      corridors[index].window == window
+      corridors[index].owner == owner
         and corridors[index].caps == exposure.rays[index - demand.first]
     }
 }

@@ -1,7 +1,7 @@
 // Why no cell can take another story after one pass.
 part of top_up
 
-// How many more of a window's corridors are clear than it needs.
+// How many more of a demand's corridors are clear than it needs.
 spec fn surplus(demand: Demand, is_clear: [Bool]) -> Int {
   opaque
 
@@ -13,7 +13,7 @@ spec fn surplus(demand: Demand, is_clear: [Bool]) -> Int {
 spec fn Ledger.adds_up(self, problem: Problem) -> Bool {
   @is_clear.size == problem.corridors.size
     and @spare.size == problem.demands.size
-    and every window, demand in problem.demands { @spare[window] == surplus(demand, @is_clear) }
+    and every owner, demand in problem.demands { @spare[owner] == surplus(demand, @is_clear) }
 }
 
 spec fn Ledger.describes(self, problem: Problem, stories: [Stories]) -> Bool {
@@ -46,7 +46,7 @@ spec fn is_below(crossings: [Crossing], corridor: Int, height: Int) -> Bool {
   any crossing in crossings { crossing.corridor == corridor and crossing.stories < height }
 }
 
-// Whether a clear corridor crosses the cell at this height, and going higher leaves a window short.
+// Whether a clear corridor crosses the cell at this height, and going higher leaves a demand short.
 spec fn Ledger.is_overspent_above(self, problem: Problem, cell: Int, height: Int) -> Bool {
   opaque
 
@@ -89,9 +89,9 @@ proof fn one_more_crossing(
 
 proof fn one_less_clear(problem: Problem, is_clear: [Bool], corridor: Size) {
   require is_clear.size == problem.corridors.size, corridor < is_clear.size, is_clear[corridor]
-  claim every window, demand in problem.demands {
+  claim every owner, demand in problem.demands {
     surplus(demand, is_clear.with_item_at(corridor, false))
-      == surplus(demand, is_clear) - Int(window == problem.corridors[corridor].window)
+      == surplus(demand, is_clear) - Int(owner == problem.corridors[corridor].owner)
   }
 }
 
@@ -108,17 +108,17 @@ proof fn one_too_many(
   cell: Size,
   index: Size,
   left: [Bool],
-  window: Size,
+  owner: Size,
 ) {
   require cell < problem.max_stories.size, index < problem.crossings[cell].size
   require ledger.is_clear.size == problem.corridors.size
   require ledger.is_clear.get(problem.crossings[cell][index].corridor) == true
   require is_without(left, ledger.is_clear, problem.crossings[cell][..index + 1])
-  require window < problem.demands.size, surplus(problem.demands[window], left) < 0
+  require owner < problem.demands.size, surplus(problem.demands[owner], left) < 0
   claim ledger.is_overspent_above(problem, cell, problem.crossings[cell][index].stories)
 
   height = problem.crossings[cell][index].stories + 1
-  fewer_clear(problem.demands[window], left_clear(problem, ledger.is_clear, cell, height), left)
+  fewer_clear(problem.demands[owner], left_clear(problem, ledger.is_clear, cell, height), left)
 }
 
 proof fn raising_blocks_those_below(
