@@ -90,7 +90,7 @@ fn trace_window(lot: Lot, footprints: [Footprint], window: Window, sunny: [Sampl
   var at_risk = sunny.map(sample => caps_of(window.ray(sample), lot, footprints))
   proof spare_rays_decide(at_risk, lot, window, sunny)
   at_risk.retain(caps => not caps.is_empty())
-  needed = at_risk.size - spare_samples(window, sunny.size)
+  needed = at_risk.size - spare_samples(window.required, sunny.size)
   if needed > 0 { Exposure { rays: at_risk, needed } } else { Exposure { rays: [], needed: 0 } }
 }
 

@@ -1,8 +1,8 @@
 // A slow model of the spec for the sites that `random_sites` makes. It walks along each ray, tries
 // every design, and calls none of the program's functions.
 import ./geometry { Direction, Footprint, Point, Span }
-import ./sample_sites { surrounded_site }
-import ./site { Lot, Site, Stories, Window }
+import ./sample_sites { ruled_site, surrounded_site }
+import ./site { Lot, Rule, Site, Stories, Window }
 import ./sun { Sample }
 
 // In those sites, a ray only meets a wall at a multiple of 1/12 of its direction, and nothing is
@@ -13,11 +13,13 @@ const ceiling = 60 * ticks
 // For each cell, the most stories that fit under a sample's ray, or none if it misses that cell.
 data Path { sample: Sample, room: List<Int?> }
 
-pub type Neighbor { required: Int, sunny: List<Path> }
+// Its rules are those that cover it.
+pub type Neighbor { required: Int, pub rules: List<Rule>, sunny: List<Path> }
 
 pub fn neighbors(site: Site) -> List<Neighbor> {
   site.windows.map(window => Neighbor {
     required: window.required,
+    rules: site.rules.filter(rule => (rule.windows else [window.name]).has(window.name)),
     sunny: site.samples.filter_map(sample => path_if_sunny(site, window, sample)),
   })
 }
@@ -55,8 +57,23 @@ pub fn Neighbor.after(self, design: [Stories]) -> List<Sample> {
 }
 
 pub fn Neighbor.accepts(self, design: [Stories]) -> Bool {
-  after = @sunny.count(path => path.clears(design))
-  if @sunny.size < @required { after == @sunny.size } else { after >= @required }
+  @keeps(@required, _ => true, design)
+    and @rules.all(rule => @keeps(rule.required, sample => is_for(rule, sample), design))
+}
+
+fn Neighbor.keeps(self, required: Int, counts: fn(Sample) -> Bool, design: [Stories]) -> Bool {
+  before = @sunny.count(path => counts(path.sample))
+  after = @sunny.count(path => counts(path.sample) and path.clears(design))
+  if before < required { after == before } else { after >= required }
+}
+
+// In those sites, every time is on the hour.
+pub fn is_for(rule: Rule, sample: Sample) -> Bool {
+  if rule.hours is some(hours) {
+    if sample.time.hour < hours.from.hour or sample.time.hour >= hours.to.hour { return false }
+  }
+
+  if rule.dates is some(dates) { dates.any(date => date == sample.date) } else { true }
 }
 
 fn Path.clears(self, design: [Stories]) -> Bool {
@@ -156,4 +173,25 @@ test "the drawn sites often have the cases that they're meant to try" {
   }
 
   expect walls_that_restrict >= 50 and shaded_on_the_way >= 20 and already_below >= 20
+}
+
+test "the drawn rules often cost floor, and find a window already below" {
+  var costly = 0, already_below = 0
+  for seed in 0..100 {
+    site = ruled_site(seed)
+    if largest_total(site) < largest_total(Site { ..site, rules: [] }) { costly += 1 }
+    for neighbor in neighbors(site) {
+      for rule in neighbor.rules {
+        if neighbor.keeps(rule.required, sample => is_for(rule, sample), site.lot.max_stories) {
+          continue
+        }
+
+        if neighbor.before().count(sample => is_for(rule, sample)) < rule.required {
+          already_below += 1
+        }
+      }
+    }
+  }
+
+  expect costly >= 30 and already_below >= 20
 }

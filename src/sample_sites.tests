@@ -1,15 +1,19 @@
 // Small sites for tests. Unless it's drawn, a cell is 10 wide and a story is 10 high.
 import random { Rng }
-import time { Date }
+import time { Date, TimeOfDay }
 import ./geometry { Block, Direction, Footprint, Point, Span }
-import ./site { Lot, SampleCount, Site, Stories, Window }
-import ./sun { Facing, Sample }
+import ./site { Lot, Rule, SampleCount, Site, Stories, Window }
+import ./sun { Facing, Hours, Sample }
 
-const equinox = Date { year: 2027, month: 3, day: 20 }
-const solstice = Date { year: 2027, month: 12, day: 21 }
+pub const equinox = Date { year: 2027, month: 3, day: 20 }
+pub const solstice = Date { year: 2027, month: 12, day: 21 }
+
+pub fn on_the_hour(hour: Int) -> TimeOfDay { TimeOfDay { hour, minute: 0, second: 0, ms: 0 } }
+
+pub fn hours(from: Int, to: Int) -> Hours { Hours { from: on_the_hour(from), to: on_the_hour(to) } }
 
 pub fn sample(x: Int, y: Int, z: Int) -> Sample {
-  Sample { date: equinox, toward: Direction { x, y, z } }
+  Sample { date: equinox, time: on_the_hour(12), toward: Direction { x, y, z } }
 }
 
 pub fn window(x: Int, y: Int, z: Int, required: SampleCount) -> Window {
@@ -40,6 +44,16 @@ pub fn three_cells(required: SampleCount) -> Site {
     sample_minutes: 45,
     samples: [sample(-1, -2, 1), sample(0, -1, 2), sample(1, -2, 2)],
   }
+}
+
+// The same with rules. From left to right, the rays are at 9:00 and 12:00 on the equinox, and at
+// 15:00 on the solstice.
+pub fn three_cells_under(required: SampleCount, rules: [Rule]) -> Site {
+  var site = Site { ..three_cells(required), rules, dates: [equinox, solstice] }
+  site.samples[0].time = on_the_hour(9)
+  site.samples[2].time = on_the_hour(15)
+  site.samples[2].date = solstice
+  site
 }
 
 // A site of each kind. On the plan, positions are multiples of 5 and directions are at most 5, so
@@ -102,7 +116,33 @@ pub fn surrounded_site(seed: Int) -> Site {
     reach = max(max(x.abs(), y.abs()), 1)
     toward = Direction { x: 5 * x / reach, y: 5 * y / reach, z: rng.between(1, 3) }
 
-    Sample { date: site.dates[index / 7], toward }
+    Sample { date: site.dates[index / 7], time: on_the_hour(9 + index % 7), toward }
+  })
+
+  site
+}
+
+// A surrounded site with up to three rules, whose hours begin and end exactly on samples. Its plain
+// counts are halved, so that the rules often decide.
+pub fn ruled_site(seed: Int) -> Site {
+  var rng = random.stream(seed, 1), site = surrounded_site(seed)
+  for edit neighbor in site.windows { neighbor.required /= 2 }
+  site.rules = List.filled_by(rng.between(1, 3), index => {
+    var rule = Rule { name: "rule-{index}", required: rng.below(5) }
+    if rng.below(2) == 0 { rule.dates = [site.dates[rng.below(2)]] }
+    if rng.below(2) == 0 {
+      from = rng.between(9, 13)
+      rule.hours = hours(from, rng.between(from + 1, 16))
+    }
+
+    if rng.below(2) == 0 {
+      var names = site.windows.map(neighbor => neighbor.name)
+      rng.shuffle(edit names)
+      names.truncate(rng.between(1, names.size))
+      rule.windows = names
+    }
+
+    rule
   })
 
   site

@@ -3,7 +3,7 @@ part proofs/site
 
 import time { Date }
 import ./geometry { Block, Footprint, Point, Ray, Span, max_length }
-import ./sun { Facing, Sample, SampleMinutes }
+import ./sun { Facing, Hours, Sample, SampleMinutes }
 
 pub type Unit = m | ft
 pub type SampleCount = Int where it >= 0, "can't be negative"
@@ -35,11 +35,22 @@ pub data Window {
   required: SampleCount,
 }
 
+// A count that each of some windows has to keep, of the samples on some dates and in some hours.
+// What's left out is all of the site's.
+pub data Rule {
+  name: Text,
+  required: SampleCount,
+  dates: List<Date>? = none,
+  hours: Hours? = none,
+  windows: List<Text>? = none,
+}
+
 pub data Site {
   unit: Unit,
   lot: Lot,
   buildings: List<Block>,
   windows: List<Window>,
+  rules: List<Rule> = [],
   dates: List<Date>,
   sample_minutes: SampleMinutes,
   samples: List<Sample>,
@@ -87,3 +98,46 @@ pub fn Lot.blocks(self, stories: [Stories]) -> List<Block> {
 }
 
 pub fn Window.ray(self, sample: Sample) -> Ray { Ray { start: @position, toward: sample.toward } }
+
+pub spec fn is_covered(rule: Rule, window: Window) -> Bool {
+  opaque
+  if rule.windows is some(names) {
+    any name in names { name == window.name }
+  }
+}
+
+// Whether a sample is taken on one of a rule's dates, at or after its `from` and before its `to`.
+pub spec fn is_counted(rule: Rule, sample: Sample) -> Bool {
+  opaque
+  is_on_a_date = if rule.dates is some(dates) {
+    any date in dates { date == sample.date }
+  }
+
+  is_in_hours = if rule.hours is some(hours) {
+    hours.from.ms_since_midnight() <= sample.time.ms_since_midnight() < hours.to.ms_since_midnight()
+  }
+
+  is_on_a_date and is_in_hours
+}
+
+pub fn Rule.covers(self, window: Window) -> Bool {
+  claim result == is_covered(self, window)
+
+  names = @windows else return true
+  names.has(window.name)
+}
+
+pub fn Rule.counts(self, sample: Sample) -> Bool {
+  claim result == is_counted(self, sample)
+
+  if @dates is some(dates) and not dates.has(sample.date) { return false }
+  hours = @hours else return true
+  hours.from <= sample.time and sample.time < hours.to
+}
+
+// How many of these samples count for the rule.
+pub fn Rule.count_in(self, samples: [Sample]) -> Size {
+  claim result == samples.count(sample => is_counted(self, sample))
+
+  samples.count(sample => @counts(sample))
+}

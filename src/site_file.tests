@@ -1,5 +1,5 @@
 import random { Rng }
-import time { TimeOfDay }
+import ./sample_sites { on_the_hour }
 
 const valid = [
   `{"latitude": 40, "dates": ["2027-03-20"], "hours": {"from": "09:00", "to": "15:00"},`,
@@ -17,8 +17,6 @@ fn refusal(before: Str, after: Str) -> Text {
   _ = parse(valid.replace(before, after)) catch e { return e.reason }
   "accepted"
 }
-
-fn on_the_hour(hour: Int) -> TimeOfDay { TimeOfDay { hour, minute: 0, second: 0, ms: 0 } }
 
 test "a site is read in thousandths of its unit" {
   site = parse(valid)

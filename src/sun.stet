@@ -24,7 +24,7 @@ pub fn Hours.length(self) -> Duration {
 }
 
 // The sun at one moment when it's up.
-pub data Sample { date: Date, toward: Direction }
+pub data Sample { date: Date, time: TimeOfDay, toward: Direction }
 
 // The way that a wall faces on the plan. The heading keeps a turn so slight that x or y rounds
 // to 0.
@@ -63,8 +63,9 @@ pub fn Sky.samples(self) -> List<Sample> {
   var samples = List<Sample>()
   for date in @dates {
     for index in 0..(last - first) / period {
-      hour = F64(first + index * period + period / 2) / F64(1h.ms())
-      if @direction(date, hour) is some(toward) { samples.push(Sample { date, toward }) }
+      middle = first + index * period + period / 2
+      toward = @direction(date, F64(middle) / F64(1h.ms())) else continue
+      samples.push(Sample { date, time: TimeOfDay.from_ms_since_midnight(middle), toward })
     }
   }
 

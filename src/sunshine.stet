@@ -2,7 +2,7 @@
 // of how designs are found, so a mistake in the search can't hide a dark window.
 import parallel
 import ./geometry { Block, Ray, passes_through }
-import ./site { Site, Stories, Window, is_within_limits }
+import ./site { Rule, SampleCount, Site, Stories, Window, is_counted, is_covered, is_within_limits }
 import ./sun { Sample }
 
 // The samples at which a window is sunny, without the new building and with it.
@@ -29,10 +29,27 @@ pub spec fn sun_after(site: Site, window: Window, new_building: [Block]) -> [Sam
 }
 
 // A window keeps its required count, and one that's already below that count loses none.
-pub spec fn is_protected(site: Site, window: Window, new_building: [Block]) -> Bool {
+pub spec fn is_enough(required: Int, before: Int, after: Int) -> Bool {
+  if before >= required { after >= required } else { after == before }
+}
+
+pub spec fn keeps_plain_count(site: Site, window: Window, new_building: [Block]) -> Bool {
   before = sun_before(site, window).size
   after = sun_after(site, window, new_building).size
-  if before >= window.required { after >= window.required } else { after == before }
+  is_enough(window.required, before, after)
+}
+
+// Only the rule's own samples count, so sun at other times never makes up for them.
+pub spec fn keeps_rule(site: Site, rule: Rule, window: Window, new_building: [Block]) -> Bool {
+  before = sun_before(site, window).count(sample => is_counted(rule, sample))
+  after = sun_after(site, window, new_building).count(sample => is_counted(rule, sample))
+  is_enough(rule.required, before, after)
+}
+
+pub spec fn is_protected(site: Site, window: Window, new_building: [Block]) -> Bool {
+  keeps_plain_count(site, window, new_building) and every rule in site.rules {
+    if is_covered(rule, window) { keeps_rule(site, rule, window, new_building) }
+  }
 }
 
 // Whether this is each window's sunshine, in order, without these heights and with them.
@@ -63,7 +80,18 @@ pub fn sunny_samples(window: Window, samples: [Sample], blocks: [Block]) -> List
 }
 
 // How many sunny samples a window that has this many today may lose.
-pub fn spare_samples(window: Window, sunny: Size) -> Size { max(sunny - window.required, 0) }
+pub fn spare_samples(required: SampleCount, sunny: Size) -> Size { max(sunny - required, 0) }
+
+fn loses_too_many(required: SampleCount, before: Size, after: Size) -> Bool {
+  before - after > spare_samples(required, before)
+}
+
+fn Sunshine.falls_short(self, window: Window, rules: [Rule]) -> Bool {
+  loses_too_many(window.required, @before.size, @after.size) or rules.any(rule => {
+    rule.covers(window)
+      and loses_too_many(rule.required, rule.count_in(@before), rule.count_in(@after))
+  })
+}
 
 fn measure(site: Site, window: Window, new_building: [Block]) -> Sunshine {
   claim result.before == sun_before(site, window)
@@ -94,6 +122,19 @@ pub fn verify(site: Site, stories: [Stories]) -> Verified? {
     }
   }
 
+  // Nor is anybody left with no sun at the times when a rule promises them some.
+  claim if result is some(design) {
+    every index, window in site.windows {
+      Sunshine { before, after } = design.sunshine[index]
+      every rule in site.rules {
+        had_some = any sample in before { is_counted(rule, sample) }
+        if is_covered(rule, window) and rule.required > 0 and had_some {
+          any sample in after { is_counted(rule, sample) }
+        }
+      }
+    }
+  }
+
   if stories.size != site.lot.max_stories.size { return none }
   for cell, count in stories {
     if count > site.lot.max_stories[cell] { return none }
@@ -102,8 +143,7 @@ pub fn verify(site: Site, stories: [Stories]) -> Verified? {
   new_building = site.lot.blocks(stories)
   sunshine = parallel.map(site.windows, window => measure(site, window, new_building))
   for index, window in site.windows {
-    Sunshine { before, after } = sunshine[index]
-    if before.size - after.size > spare_samples(window, before.size) { return none }
+    if sunshine[index].falls_short(window, site.rules) { return none }
   }
 
   Verified { stories, sunshine }

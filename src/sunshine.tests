@@ -1,5 +1,8 @@
 import ./model
-import ./sample_sites { house, lot, random_sites, sample, three_cells, window }
+import ./sample_sites {
+  hours, house, lot, random_sites, ruled_site, sample, solstice, three_cells, three_cells_under,
+  window,
+}
 import ./sun { Facing }
 
 // The first window's sunny samples before and after, or none if the design is refused.
@@ -19,6 +22,29 @@ test "a window that's already below its count loses none" {
   shaded = Site { ..three_cells(3), buildings: [house(-10, -10, 100)] }
   expect counts(shaded, [5, 4, 2]) == (2, 2)
   expect counts(shaded, [5, 5, 2]) is none
+}
+
+test "sun at other times never makes up for a rule's" {
+  winter = Rule { name: "Winter", required: each(1, 2), dates: [solstice] }
+  expect counts(three_cells_under(0, [winter]), [5, 5, 2]) == (3, 1)
+  expect counts(three_cells_under(0, [winter]), [1, 4, 3]) is none
+}
+
+test "a rule counts the sample at its start, and not the one at its end" {
+  morning = Rule { name: "Morning", required: 2, hours: hours(9, 12) }
+  expect counts(three_cells_under(0, [morning]), [1, 5, 5]) == (3, 1)
+  expect counts(three_cells_under(0, [morning]), [2, 4, 2]) is none
+}
+
+test "the plain count applies beside a rule, and one sample may count for both" {
+  site = three_cells_under(2, [Rule { name: "Winter", required: 1, dates: [solstice] }])
+  expect counts(site, [5, 4, 2]) == (3, 2)
+  expect counts(site, [5, 5, 2]) is none
+}
+
+test "a rule doesn't protect a window that it doesn't cover" {
+  site = three_cells_under(0, [Rule { name: "School", required: 3, windows: ["another"] }])
+  expect counts(site, [5, 5, 5]) == (3, 0)
 }
 
 test "a design has to fit the lot" {
@@ -42,7 +68,7 @@ test "the lot's first row is at the top of the plan" {
 }
 
 test "any design is judged and measured as the model has it" (seed: Int, pick: u16) {
-  site = each(random_sites(seed))
+  site = each(random_sites(seed) + [ruled_site(seed)])
   designs = model.every_design(site)
   design = designs[Int(pick) % designs.size]
   neighbors = model.neighbors(site)
