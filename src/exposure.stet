@@ -4,15 +4,16 @@ part proofs/exposure
 
 import parallel
 import ./geometry { Block, Footprint, Ray, clearance_is_exact, passes_through }
-import ./site { Lot, Site, Stories, Window, is_within_limits }
+import ./requirement { Requirement }
+import ./site { Lot, SampleCount, Site, Stories, Window, is_counted, is_within_limits }
 import ./sun { Sample }
-import ./sunshine { is_protected, is_sunny, spare_samples, sun_before, sunny_samples }
+import ./sunshine { is_sunny, spare_samples, sun_before, sunny_samples }
 
 // While a ray is open, this cell can have at most this many stories.
 pub data Cap { cell: Size, stories: Stories }
 
-// The caps of each ray that the new building could take from a window, and how many of those rays
-// the window needs.
+// The caps of each ray that counts toward a requirement and that the new building could take, and
+// how many of those rays are needed. A ray that counts toward several is in each one's list.
 pub data Exposure { rays: List<List<Cap>>, needed: Size }
 
 // A ray's caps are in the cells' order, and each is below its cell's limit.
@@ -39,20 +40,39 @@ pub spec fn Exposure.is_met(self, stories: [Stories]) -> Bool {
   @rays.count(caps => fits_under(stories, caps)) >= @needed
 }
 
-pub fn trace_site(site: Site) -> List<Exposure> {
-  claim result.size == site.windows.size
+pub fn trace_site(site: Site, requirements: [Requirement]) -> List<Exposure> {
+  proved require every requirement in requirements { requirement.applies(site.windows, site.rules) }
+  claim result.size == requirements.size
   claim every exposure in result { exposure.is_well_formed(site.lot.max_stories) }
   claim every stories: List<Stories> {
     if is_within_limits(site.lot, stories) {
-      every index, window in site.windows {
-        result[index].is_met(stories) == is_protected(site, window, site.lot.blocks(stories))
+      every index, requirement in requirements {
+        result[index].is_met(stories) == requirement.is_kept(site, site.lot.blocks(stories))
       }
     }
   } by {
-    enough_means_protected(site, site.lot.blocks(stories))
+    enough_means_kept(site, requirements, site.lot.blocks(stories))
   }
 
-  trace_windows(site.lot, site.windows, sun_today(site))
+  trace_quotas(site.lot, quotas_today(site, requirements))
+}
+
+// A window, its sunny samples that count toward one requirement, and how many of them it's owed.
+data Quota { window: Window, sunny: List<Sample>, required: SampleCount }
+
+fn quotas_today(site: Site, requirements: [Requirement]) -> List<Quota> {
+  proved require every requirement in requirements { requirement.applies(site.windows, site.rules) }
+  claim result.size == requirements.size
+  claim every index, quota in result { quota.stands_for(site, requirements[index]) }
+
+  today = sun_today(site)
+  requirements.map(requirement => {
+    window = site.windows[requirement.window]
+    sunny = today[requirement.window]
+    position = requirement.rule else return Quota { window, sunny, required: window.required }
+    rule = site.rules[position]
+    Quota { window, sunny: sunny.filter(sample => rule.counts(sample)), required: rule.required }
+  })
 }
 
 fn sun_today(site: Site) -> List<List<Sample>> {
@@ -64,33 +84,25 @@ fn sun_today(site: Site) -> List<List<Sample>> {
 
 // It's given only each window's sunny samples, so a ray that an existing building blocks can't
 // restrict the new one.
-fn trace_windows(lot: Lot, windows: [Window], sunny: [List<Sample>]) -> List<Exposure> {
-  require sunny.size == windows.size
-  proved require every index, window in windows {
-    every sample in sunny[index] { is_sunny(window, sample, []) }
-  }
-
-  claim result.size == windows.size
+fn trace_quotas(lot: Lot, quotas: [Quota]) -> List<Exposure> {
+  proved require every quota in quotas { quota.faces_its_sun() }
+  claim result.size == quotas.size
   claim every exposure in result { exposure.is_well_formed(lot.max_stories) }
-  claim every index, exposure in result { exposure.is_exact(lot, windows[index], sunny[index]) }
+  claim every index, exposure in result { exposure.is_exact(lot, quotas[index]) }
 
   footprints = List.filled_by(lot.max_stories.size, cell => lot.footprint(cell))
-  parallel.filled_by(
-    windows.size,
-    index => trace_window(lot, footprints, windows[index], sunny[index]),
-  )
+  parallel.map(quotas, quota => trace_quota(lot, footprints, quota))
 }
 
-fn trace_window(lot: Lot, footprints: [Footprint], window: Window, sunny: [Sample]) -> Exposure {
-  proved require are_cells_of(footprints, lot)
-  proved require every sample in sunny { is_sunny(window, sample, []) }
+fn trace_quota(lot: Lot, footprints: [Footprint], quota: Quota) -> Exposure {
+  proved require are_cells_of(footprints, lot), quota.faces_its_sun()
   claim result.is_well_formed(lot.max_stories)
-  claim result.is_exact(lot, window, sunny)
+  claim result.is_exact(lot, quota)
 
-  var at_risk = sunny.map(sample => caps_of(window.ray(sample), lot, footprints))
-  proof spare_rays_decide(at_risk, lot, window, sunny)
+  var at_risk = quota.sunny.map(sample => caps_of(quota.window.ray(sample), lot, footprints))
+  proof spare_rays_decide(at_risk, lot, quota)
   at_risk.retain(caps => not caps.is_empty())
-  needed = at_risk.size - spare_samples(window.required, sunny.size)
+  needed = at_risk.size - spare_samples(quota.required, quota.sunny.size)
   if needed > 0 { Exposure { rays: at_risk, needed } } else { Exposure { rays: [], needed: 0 } }
 }
 

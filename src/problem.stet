@@ -2,8 +2,8 @@
 part proofs/problem
 
 import ./exposure { Cap, Exposure, are_well_formed, fits_under, trace_site }
+import ./requirement { Requirement, are_all_of, list_requirements }
 import ./site { Site, Stories, is_within_limits }
-import ./sunshine { is_protected }
 
 // The space that a ray needs above the lot. It has a cap for each cell that could block the ray,
 // in the cells' order. Its owner is the position of the demand that it counts toward.
@@ -17,12 +17,13 @@ pub data Crossing { corridor: Size, stories: Stories }
 
 pub type Problem {
   pub readonly max_stories: List<Stories>,
+  pub readonly requirements: List<Requirement>,
   pub readonly corridors: List<Corridor>,
-  pub readonly demands: List<Demand>,            // One for each window.
+  pub readonly demands: List<Demand>,            // One for each requirement.
   pub readonly crossings: List<List<Crossing>>,  // For each cell, with the lowest first.
 }
   claim every corridor in @corridors { are_well_formed(corridor.caps, @max_stories) }
-  claim are_grouped(@corridors, @demands)
+  claim are_grouped(@corridors, @demands) and @demands.size == @requirements.size
   claim @crossings.size == @max_stories.size
   claim every cell, crossings in @crossings {
     are_crossings_of(crossings, cell, @corridors) and is_lowest_first(crossings)
@@ -37,13 +38,14 @@ pub spec fn Problem.is_met(self, owner: Int, stories: [Stories]) -> Bool {
       >= demand.needed
 }
 
-// No cap is too tight or too loose: a design meets a demand exactly when it protects that window.
+// No cap is too tight or too loose: a design meets a demand exactly when it keeps that
+// requirement.
 pub spec fn Problem.stands_for(self, site: Site) -> Bool {
   @max_stories == site.lot.max_stories
-    and @demands.size == site.windows.size
+    and are_all_of(@requirements, site.windows, site.rules)
     and every stories: List<Stories> {
-      not is_within_limits(site.lot, stories) or every index, window in site.windows {
-        @is_met(index, stories) == is_protected(site, window, site.lot.blocks(stories))
+      not is_within_limits(site.lot, stories) or every index, requirement in @requirements {
+        @is_met(index, stories) == requirement.is_kept(site, site.lot.blocks(stories))
       }
     }
 }
@@ -51,7 +53,8 @@ pub spec fn Problem.stands_for(self, site: Site) -> Bool {
 pub fn Problem.new(site: Site) -> Problem {
   claim result.stands_for(site)
 
-  gather(site.lot.max_stories, trace_site(site))
+  requirements = list_requirements(site.windows, site.rules)
+  gather(site.lot.max_stories, requirements, trace_site(site, requirements))
 }
 
 // The same problem, with the other demands waived.
@@ -67,7 +70,7 @@ pub fn Problem.protecting(self, is_kept: pure fn(Size) -> Bool) -> Problem {
     if is_kept(owner) { @exposure(owner) } else { Exposure { rays: [], needed: 0 } }
   })
 
-  gather(@max_stories, exposures)
+  gather(@max_stories, @requirements, exposures)
 }
 
 fn Problem.exposure(self, owner: Size) -> Exposure {
@@ -85,9 +88,10 @@ pub fn Corridor.clears(self, stories: [Stories]) -> Bool {
   @caps.all(cap => stories[cap.cell] <= cap.stories)
 }
 
-fn gather(max_stories: [Stories], exposures: [Exposure]) -> Problem {
+fn gather(max_stories: [Stories], requirements: [Requirement], exposures: [Exposure]) -> Problem {
+  proved require exposures.size == requirements.size
   proved require every exposure in exposures { exposure.is_well_formed(max_stories) }
-  claim result.max_stories == max_stories and result.demands.size == exposures.size
+  claim result.max_stories == max_stories and result.requirements == requirements
   claim every stories: List<Stories> {
     every owner, exposure in exposures { result.is_met(owner, stories) == exposure.is_met(stories) }
   }
@@ -103,7 +107,7 @@ fn gather(max_stories: [Stories], exposures: [Exposure]) -> Problem {
   }
 
   crossings = crossings_by_cell(max_stories, corridors)
-  Problem { max_stories, corridors, demands, crossings }
+  Problem { max_stories, requirements, corridors, demands, crossings }
 }
 
 fn crossings_by_cell(max_stories: [Stories], corridors: [Corridor]) -> List<List<Crossing>> {

@@ -1,4 +1,5 @@
-import ./sample_sites { house, lot, sample, three_cells }
+import ./sample_sites { hours, house, lot, sample, solstice, three_cells, three_cells_under }
+import ./site { Rule }
 
 fn over(cell: Size, stories: Stories) -> Corridor {
   Corridor { owner: 0, caps: [Cap { cell, stories }] }
@@ -25,6 +26,19 @@ test "a ray that clears the tallest building counts toward the requirement for f
   low = Site { ..three_cells(2), lot: lot(3, [4, 4, 4]) }
   expect Problem(low).corridors == [over(0, 1), over(2, 2)]
   expect Problem(low).demands[0].needed == 1
+}
+
+test "each rule that covers a window adds a demand, which has just that rule's rays" {
+  rules = [
+    Rule { name: "School", required: 3, windows: ["another"] },
+    Rule { name: "Winter", required: 2, dates: [solstice] },
+    Rule { name: "Morning", required: 1, hours: hours(9, 13) },
+  ]
+
+  problem = Problem(three_cells_under(2, rules))
+  expect problem.requirements.map(requirement => requirement.rule) == [none, 1, 2]
+  expect problem.corridors.map(corridor => corridor.caps[0].cell) == [0, 1, 2, 2, 0, 1]
+  expect problem.demands.map(demand => (demand.end, demand.needed)) == [(3, 2), (4, 1), (6, 1)]
 }
 
 expect Problem(three_cells(0)).corridors.is_empty()

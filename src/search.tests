@@ -1,8 +1,10 @@
 import ./model
-import ./sample_sites { lot, random_sites, sample, three_cells, window }
-import ./site { Site }
+import ./sample_sites {
+  lot, random_sites, ruled_site, sample, solstice, three_cells, three_cells_under, window,
+}
+import ./site { Rule, Site }
 import ./site_file
-import ./sunlit_sites { sunlit_site }
+import ./sunlit_sites { ruled_sunlit_site, sunlit_site }
 import ./sunshine { verify }
 
 fn design(site: Site) -> List<Stories> { largest_design(Problem(site), 1) }
@@ -14,8 +16,14 @@ test "the cheapest rays are the ones that stay open" {
   expect design(three_cells(each(3, 4, Int.max_value()))) == [1, 4, 2]
 }
 
+test "the ray that a rule keeps open serves the plain count too" {
+  winter = Rule { name: "Winter", required: 1, dates: [solstice] }
+  expect design(three_cells_under(1, [winter])) == [5, 5, 2]
+  expect design(three_cells_under(2, [winter])) == [5, 4, 2]
+}
+
 test "a design keeps the rules, and one more story anywhere would break them" (seed: Int) {
-  site = each(random_sites(seed))
+  site = each(random_sites(seed) + [ruled_site(seed)])
   stories = design(site)
   expect verify(site, stories) is not none
   for cell in 0..stories.size {
@@ -69,7 +77,7 @@ test "more effort finds a larger design" {
 }
 
 test "on a small lot, no design is larger than the one that's found" (seed: Int) {
-  site = each(random_sites(seed))
+  site = each(random_sites(seed) + [ruled_site(seed)])
   expect design(site).sum() == model.largest_total(site)
 }
 
@@ -79,13 +87,19 @@ test "under a real sun too, no design is larger than the one that's found" (seed
   expect largest_design(problem, 1).sum() == sunlit_sites.largest_total(problem)
 }
 
+test "nor is any larger under a real sun with rules" (seed: Int) {
+  set_time_limit(120s)
+  problem = Problem(ruled_sunlit_site(seed))
+  expect largest_design(problem, 1).sum() == sunlit_sites.largest_total(problem)
+}
+
 // The costs subtract one total from the other, and a short run is the likeliest to end lower.
 test "a short run repairs any design, and never shrinks a valid one" (
   seed: Int,
   pick: u16,
   steps: u8,
 ) {
-  site = each(random_sites(seed))
+  site = each(random_sites(seed) + [ruled_site(seed)])
   designs = model.every_design(site)
   start = designs[Int(pick) % designs.size]
   adapted = adapted_design(Problem(site), start, steps)

@@ -5,6 +5,7 @@ import ./costs { Cost, with_costs }
 import ./exposure { only_sunny_rays_are_traced }
 import ./geometry { Block, passes_through }
 import ./problem { Problem }
+import ./requirement { list_requirements }
 import ./search { Effort }
 import ./site { Site, Stories, Window, is_within_limits }
 import ./sunshine { Verified, is_measured, is_protected, is_sunny, sun_before, verify }
@@ -82,11 +83,11 @@ pub fn Study.new(site: Site, effort: Effort) -> Study {
 // A ray that an existing building blocks never restricts the new one. Such rays can be added,
 // removed or pointed anywhere else, and the heights and the costs stay the same.
 pub proof fn blocked_rays_change_nothing(site: Site, other: Site, effort: Effort) {
-  require site.lot == other.lot, site.windows == other.windows
+  require site.lot == other.lot, site.windows == other.windows, site.rules == other.rules
   require every window in site.windows { sun_before(site, window) == sun_before(other, window) }
   claim if Study(site, effort) returns study and Study(other, effort) returns again {
     study.design.stories == again.design.stories and study.costs == again.costs
   }
 
-  only_sunny_rays_are_traced(site, other)
+  only_sunny_rays_are_traced(site, other, list_requirements(site.windows, site.rules))
 }

@@ -5,7 +5,8 @@ import random { Rng }
 import time { Date }
 import ./geometry { Point, steps_per_unit }
 import ./problem { Problem }
-import ./site { Lot, Site, Stories, Window }
+import ./sample_sites { hours }
+import ./site { Lot, Rule, Site, Stories, Window }
 import ./sun { Facing, Sample, Sky }
 import ./sunshine { sunny_samples }
 
@@ -40,6 +41,26 @@ pub fn sunlit_site(seed: Int) -> Site {
     sample_minutes: sky.sample_minutes,
     samples,
   }
+}
+
+// The same, with a rule for the first date and one for some hours, which overlap. Each asks for up
+// to half of the rays that the lot could take from the first window.
+pub fn ruled_sunlit_site(seed: Int) -> Site {
+  var rng = random.stream(seed, 1), site = sunlit_site(seed)
+  from = rng.between(9, 13)
+  site.rules = [
+    Rule { name: "Early in the year", required: 0, dates: [site.dates[0]] },
+    Rule { name: "Midday", required: 0, hours: hours(from, from + rng.between(2, 5)) },
+  ]
+
+  sunny = sunny_samples(site.windows[0], site.samples, [])
+  safe = sunny_samples(site.windows[0], sunny, site.lot.blocks(site.lot.max_stories))
+  for edit rule in site.rules {
+    at_risk = rule.count_in(sunny) - rule.count_in(safe)
+    rule.required = rule.count_in(safe) + at_risk * rng.between(20, 50) / 100
+  }
+
+  site
 }
 
 // It needs up to half of the rays that the lot could take, so it has a choice of gaps.

@@ -1,17 +1,32 @@
-// Why a window's caps allow just the designs that protect it.
+// Why a requirement's caps allow just the designs that keep it.
 part of exposure
 
-spec fn Exposure.is_exact(self, lot: Lot, window: Window, sunny: [Sample]) -> Bool {
+spec fn Exposure.is_exact(self, lot: Lot, quota: Quota) -> Bool {
   every stories: List<Stories> {
     if is_within_limits(lot, stories) {
-      @is_met(stories) == keeps_enough(window, sunny, lot.blocks(stories))
+      @is_met(stories) == keeps_enough(quota, lot.blocks(stories))
     }
   }
 }
 
-spec fn keeps_enough(window: Window, sunny: [Sample], blocks: [Block]) -> Bool {
+spec fn keeps_enough(quota: Quota, blocks: [Block]) -> Bool {
   opaque
-  sunny.count(sample => is_sunny(window, sample, blocks)) >= min(window.required, sunny.size)
+  kept = quota.sunny.count(sample => is_sunny(quota.window, sample, blocks))
+  kept >= min(quota.required, quota.sunny.size)
+}
+
+spec fn Quota.faces_its_sun(self) -> Bool {
+  every sample in @sunny { is_sunny(@window, sample, []) }
+}
+
+spec fn Quota.stands_for(self, site: Site, requirement: Requirement) -> Bool {
+  require requirement.applies(site.windows, site.rules)
+
+  if @window != site.windows[requirement.window] { return false }
+  today = sun_before(site, @window)
+  position = requirement.rule else return @sunny == today and @required == @window.required
+  rule = site.rules[position]
+  @sunny == today.filter(sample => is_counted(rule, sample)) and @required == rule.required
 }
 
 spec fn are_cells_of(footprints: [Footprint], lot: Lot) -> Bool {
@@ -89,36 +104,42 @@ proof fn uncapped_rays_are_clear(traced: [List<Cap>], stories: [Stories]) {
 
 // A window is left enough exactly when the rays at risk that it loses are no more than it can
 // spare.
-proof fn spare_rays_decide(traced: [List<Cap>], lot: Lot, window: Window, sunny: [Sample]) {
-  require traced.size == sunny.size, every sample in sunny { is_sunny(window, sample, []) }
-  require every index, caps in traced { are_caps_of(caps, window.ray(sunny[index]), lot) }
+proof fn spare_rays_decide(traced: [List<Cap>], lot: Lot, quota: Quota) {
+  require traced.size == quota.sunny.size, quota.faces_its_sun()
+  require every index, caps in traced {
+    are_caps_of(caps, quota.window.ray(quota.sunny[index]), lot)
+  }
 
   spec at_risk = traced.filter(caps => not caps.is_empty())
-  spec needed = at_risk.size - max(sunny.size - window.required, 0)
+  spec needed = at_risk.size - max(quota.sunny.size - quota.required, 0)
   claim every stories: List<Stories> {
     if is_within_limits(lot, stories) {
       (at_risk.count(caps => fits_under(stories, caps)) >= needed)
-        == keeps_enough(window, sunny, lot.blocks(stories))
+        == keeps_enough(quota, lot.blocks(stories))
     }
   } by {
-    clear_rays_are_sunny(traced, lot, window, sunny, stories, lot.blocks(stories))
+    clear_rays_are_sunny(traced, lot, quota.window, quota.sunny, stories, lot.blocks(stories))
     uncapped_rays_are_clear(traced, stories)
   }
 }
 
-proof fn enough_means_protected(site: Site, blocks: [Block]) {
-  claim every window in site.windows {
-    keeps_enough(window, sun_before(site, window), blocks) == is_protected(site, window, blocks)
-  } by {
-    // The search is slow without this.
-    filter_is(sun_before(site, window), sample => is_sunny(window, sample, blocks))
+proof fn enough_means_kept(site: Site, requirements: [Requirement], blocks: [Block]) {
+  require every requirement in requirements { requirement.applies(site.windows, site.rules) }
+  claim every requirement in requirements {
+    every quota: Quota {
+      if quota.stands_for(site, requirement) {
+        keeps_enough(quota, blocks) == requirement.is_kept(site, blocks)
+      }
+    }
   }
 }
 
-pub proof fn only_sunny_rays_are_traced(site: Site, other: Site) {
-  require site.lot == other.lot, site.windows == other.windows
+pub proof fn only_sunny_rays_are_traced(site: Site, other: Site, requirements: [Requirement]) {
+  require site.lot == other.lot, site.windows == other.windows, site.rules == other.rules
   require every window in site.windows { sun_before(site, window) == sun_before(other, window) }
-  claim if trace_site(site) returns exposures and trace_site(other) returns again {
+  require every requirement in requirements { requirement.applies(site.windows, site.rules) }
+  claim if trace_site(site, requirements) returns exposures
+      and trace_site(other, requirements) returns again {
     exposures == again
   }
 }

@@ -1,0 +1,46 @@
+// Lists the counts that a design has to keep, so that the search can treat them all alike.
+import ./geometry { Block }
+import ./site { Rule, Site, Window, is_covered }
+import ./sunshine { keeps_plain_count, keeps_rule }
+
+// A window's part in a rule, or else its plain count. Both are positions in the site's lists.
+pub data Requirement { window: Size, rule: Size? }
+
+pub spec fn Requirement.applies(self, windows: [Window], rules: [Rule]) -> Bool {
+  @window < windows.size
+    and if @rule is some(rule) {
+      rule < rules.size and is_covered(rules[rule], windows[@window])
+    }
+}
+
+pub spec fn Requirement.is_kept(self, site: Site, new_building: [Block]) -> Bool {
+  opaque
+
+  require @applies(site.windows, site.rules)
+
+  window = site.windows[@window]
+  rule = @rule else return keeps_plain_count(site, window, new_building)
+  keeps_rule(site, site.rules[rule], window, new_building)
+}
+
+pub spec fn are_all_of(requirements: [Requirement], windows: [Window], rules: [Rule]) -> Bool {
+  (every listed in requirements { listed.applies(windows, rules) }) and every wanted: Requirement {
+    not wanted.applies(windows, rules) or requirements.has(wanted)
+  }
+}
+
+pub fn list_requirements(windows: [Window], rules: [Rule]) -> List<Requirement> {
+  claim are_all_of(result, windows, rules)
+
+  var requirements = List<Requirement>()
+  for index, window in windows {
+    requirements.push(Requirement { window: index, rule: none })
+    for position, rule in rules {
+      if rule.covers(window) {
+        requirements.push(Requirement { window: index, rule: position })
+      }
+    }
+  }
+
+  requirements
+}
