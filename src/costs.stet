@@ -1,6 +1,8 @@
-// Finds how much floor each window costs, by searching again with some requirements waived.
+// Finds how much floor each window and each rule costs, by searching again with some requirements
+// waived.
 import parallel
 import ./problem { Problem }
+import ./requirement { Group }
 import ./search { Effort, adapted_design }
 import ./site { Stories }
 import ./top_up { is_full }
@@ -12,26 +14,28 @@ const repair_steps = 1000
 
 // Both are in stories of one cell.
 pub data Cost {
-  if_waived: Size,  // What could be added if this window's requirement alone were waived.
-  alone: Size,      // What the height limits would lose if this were the only window.
+  if_waived: Size,  // What could be added if just this group of requirements were waived.
+  alone: Size,      // What the height limits would lose if this were the only group.
 }
 
-// A design, with a cost for each window.
+// A design, with a cost for each group of requirements.
 pub data Costed { stories: List<Stories>, costs: List<Cost> }
 
-// Searching without a window sometimes turns up a larger design that suits that window too. Then
-// the gain wasn't the window's fault, so that design is adopted and the costs are found again.
-pub fn with_costs(problem: Problem, take stories: List<Stories>, effort: Effort) -> Costed {
+// Searching without a group sometimes turns up a larger design that suits that group too. Then
+// the gain wasn't the group's fault, so that design is adopted and the costs are found again.
+pub fn with_costs(
+  problem: Problem,
+  groups: [Group],
+  take stories: List<Stories>,
+  effort: Effort,
+) -> Costed {
   // A design that's adopted is larger than the one that it replaces, and wastes no floor either.
   claim result.stories == old stories
     or (result.stories.sum() > (old stories).sum() and is_full(problem, result.stories))
-  claim result.costs.size == problem.demands.size
+  claim result.costs.size == groups.size
 
   loop {
-    trials = parallel.filled_by(problem.demands.size, window => {
-      try_waiving(problem, stories, window, effort)
-    })
-
+    trials = parallel.map(groups, group => try_waiving(problem, stories, group, effort))
     best = trials.max_by(trial => trial.restored.sum())
     if best is some(trial) and trial.restored.sum() > stories.sum() {
       stories = trial.restored
@@ -43,23 +47,32 @@ pub fn with_costs(problem: Problem, take stories: List<Stories>, effort: Effort)
 
 data Trial { cost: Cost, restored: List<Stories> }
 
-fn try_waiving(problem: Problem, stories: [Stories], window: Size, effort: Effort) -> Trial {
+fn try_waiving(problem: Problem, stories: [Stories], group: Group, effort: Effort) -> Trial {
   claim result.restored == stories or is_full(problem, result.restored)
 
   // None of its searches stays short when more effort is asked for.
   claim before adapted_design(_, _, steps) { steps >= effort * repair_steps }
 
-  if problem.demands[window].needed == 0 {
+  if not is_at_risk(problem, group) {
     return Trial { cost: Cost { if_waived: 0, alone: 0 }, restored: stories }
   }
 
   steps = effort * (cost_steps + cost_steps_per_cell * stories.size)
-  waived = adapted_design(problem.protecting(other => other != window), stories, steps)
-  alone = adapted_design(problem.protecting(other => other == window), stories, steps)
+  waived = adapted_design(problem.protecting(other => not group.has(other)), stories, steps)
+  alone = adapted_design(problem.protecting(other => group.has(other)), stories, steps)
   cost = Cost {
     if_waived: waived.sum() - stories.sum(),
     alone: problem.max_stories.sum() - alone.sum(),
   }
 
   Trial { cost, restored: adapted_design(problem, waived, effort * repair_steps) }
+}
+
+// Whether the height limits would break any of these requirements.
+fn is_at_risk(problem: Problem, group: Group) -> Bool {
+  for index, demand in problem.demands {
+    if demand.needed > 0 and group.has(problem.requirements[index]) { return true }
+  }
+
+  false
 }

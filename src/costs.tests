@@ -1,13 +1,16 @@
 import ./model
-import ./sample_sites { random_sites, three_cells }
+import ./requirement { list_groups }
+import ./sample_sites { random_sites, solstice, three_cells, three_cells_under }
 import ./search { largest_design }
-import ./site { Site }
+import ./site { Rule, Site, Window }
 import ./site_file
-import ./sunlit_sites { largest_total, sunlit_site }
+import ./sunlit_sites { largest_total, ruled_sunlit_site, sunlit_site }
+
+fn groups_of(site: Site) -> List<Group> { list_groups(site.windows.size, site.rules.size) }
 
 fn costed(site: Site) -> Costed {
   problem = Problem(site)
-  with_costs(problem, largest_design(problem, 1), 1)
+  with_costs(problem, groups_of(site), largest_design(problem, 1), 1)
 }
 
 test "a lone window costs all that's lost, and waiving one of two twins gains nothing" {
@@ -19,7 +22,18 @@ test "a lone window costs all that's lost, and waiving one of two twins gains no
 }
 
 test "a window isn't blamed for a design that could have been larger" {
-  expect with_costs(Problem(three_cells(1)), [1, 5, 5], 1)
+  expect with_costs(Problem(three_cells(1)), [:window(0)], [1, 5, 5], 1)
+    == Costed { stories: [5, 4, 5], costs: [Cost { if_waived: 1, alone: 1 }] }
+}
+
+test "a window's cost takes in its rules, and a rule's leaves out the plain counts" {
+  site = three_cells_under(1, [Rule { name: "Winter", required: 1, dates: [solstice] }])
+  expect costed(site).costs == [Cost { if_waived: 3, alone: 3 }, Cost { if_waived: 2, alone: 3 }]
+}
+
+test "nor is a rule blamed for a design that could have been larger" {
+  site = three_cells_under(0, [Rule { name: "Any time", required: 1 }])
+  expect with_costs(Problem(site), [:rule(0)], [1, 5, 5], 1)
     == Costed { stories: [5, 4, 5], costs: [Cost { if_waived: 1, alone: 1 }] }
 }
 
@@ -43,7 +57,7 @@ test "a window alone costs what it does on a site that has no other" {
 test "on a small lot, the costs are exact" (seed: Int) {
   site = each(random_sites(seed))
   largest = model.largest_total(site)
-  expected = List.filled_by(site.windows.size, index => {
+  of_windows = List.filled_by(site.windows.size, index => {
     var others = copy site.windows
     window = others.remove(index)
     Cost {
@@ -52,22 +66,40 @@ test "on a small lot, the costs are exact" (seed: Int) {
     }
   })
 
-  expect costed(site).costs == expected
+  windows = site.windows.map(window => Window { ..window, required: 0 })
+  of_rules = List.filled_by(site.rules.size, index => {
+    var others = copy site.rules
+    only = Site { ..site, windows, rules: [others.remove(index)] }
+    Cost {
+      if_waived: model.largest_total(Site { ..site, rules: others }) - largest,
+      alone: site.lot.max_stories.sum() - model.largest_total(only),
+    }
+  })
+
+  expect costed(site).costs == of_windows + of_rules
 }
 
 // The seeds are fixed, since a cost is an estimate. About one such site in 500 gets a wrong one.
 test "under a real sun too, the costs are those from trying every design" {
   set_time_limit(120s)
   site = sunlit_site(each(0..30))
+  expect costed(site).costs == exact_costs(site)
+}
+
+test "and so are the costs under a real sun with rules" {
+  set_time_limit(120s)
+  site = ruled_sunlit_site(each(0..10))
+  expect costed(site).costs == exact_costs(site)
+}
+
+fn exact_costs(site: Site) -> List<Cost> {
   problem = Problem(site)
   largest = largest_total(problem)
-  expected = List.filled_by(site.windows.size, window => {
-    waived = largest_total(problem.protecting(other => other != window))
-    alone = largest_total(problem.protecting(other => other == window))
+  groups_of(site).map(group => {
+    waived = largest_total(problem.protecting(other => not group.has(other)))
+    alone = largest_total(problem.protecting(other => group.has(other)))
     Cost { if_waived: waived - largest, alone: site.lot.max_stories.sum() - alone }
   })
-
-  expect costed(site).costs == expected
 }
 
 test "a design that's adopted in place of an empty lot keeps the rules, and is full" (seed: Int) {
@@ -75,5 +107,5 @@ test "a design that's adopted in place of an empty lot keeps the rules, and is f
   if model.keeps_the_rules(site, site.lot.max_stories) { return }  // No window is waived.
 
   empty = List.filled(site.lot.max_stories.size, Stories(0))
-  expect model.is_full_design(site, with_costs(Problem(site), empty, 1).stories)
+  expect model.is_full_design(site, with_costs(Problem(site), groups_of(site), empty, 1).stories)
 }

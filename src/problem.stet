@@ -57,17 +57,18 @@ pub fn Problem.new(site: Site) -> Problem {
   gather(site.lot.max_stories, requirements, trace_site(site, requirements))
 }
 
-// The same problem, with the other demands waived.
-pub fn Problem.protecting(self, is_kept: pure fn(Size) -> Bool) -> Problem {
+// The same problem, with the other requirements waived.
+pub fn Problem.protecting(self, is_kept: pure fn(Requirement) -> Bool) -> Problem {
   claim result.max_stories == @max_stories and result.demands.size == @demands.size
   claim every stories: List<Stories> {
     every owner in 0..@demands.size {
-      result.is_met(owner, stories) == (@is_met(owner, stories) or not is_kept(owner))
+      result.is_met(owner, stories)
+        == (@is_met(owner, stories) or not is_kept(@requirements[owner]))
     }
   }
 
   exposures = List.filled_by(@demands.size, owner => {
-    if is_kept(owner) { @exposure(owner) } else { Exposure { rays: [], needed: 0 } }
+    if is_kept(@requirements[owner]) { @exposure(owner) } else { Exposure { rays: [], needed: 0 } }
   })
 
   gather(@max_stories, @requirements, exposures)

@@ -13,7 +13,7 @@ pub fn report(site: Site, study: Study) -> Text {
     area_section(site, study.design.stories),
     heights_section(site, study.design.stories),
     sunshine_section(site, study.design.sunshine),
-    costs_section(site, study.costs),
+    costs_section(site, study.window_costs),
   ].join("\n")
 }
 

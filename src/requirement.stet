@@ -44,3 +44,19 @@ pub fn list_requirements(windows: [Window], rules: [Rule]) -> List<Requirement> 
 
   requirements
 }
+
+// The requirements that have one cost: all of a window's, or all of a rule's.
+pub type Group = window(Size) | rule(Size)
+
+pub fn Group.has(self, requirement: Requirement) -> Bool {
+  match self {
+    :window(window) => requirement.window == window
+    :rule(rule) => requirement.rule == rule
+  }
+}
+
+// The windows come first, and then the rules.
+pub fn list_groups(windows: Size, rules: Size) -> List<Group> {
+  List.filled_by(windows, window => Group.window(window))
+    + List.filled_by(rules, rule => Group.rule(rule))
+}

@@ -58,7 +58,9 @@ pub fn three_cells_under(required: SampleCount, rules: [Rule]) -> Site {
 
 // A site of each kind. On the plan, positions are multiples of 5 and directions are at most 5, so
 // that rays often run along seams and graze edges.
-pub fn random_sites(seed: Int) -> List<Site> { [open_site(seed), surrounded_site(seed)] }
+pub fn random_sites(seed: Int) -> List<Site> {
+  [open_site(seed), surrounded_site(seed), ruled_site(seed)]
+}
 
 // A lot of 3 by 2 cells, with windows to its north.
 fn open_site(seed: Int) -> Site {

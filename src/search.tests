@@ -1,6 +1,6 @@
 import ./model
 import ./sample_sites {
-  lot, random_sites, ruled_site, sample, solstice, three_cells, three_cells_under, window,
+  lot, random_sites, sample, solstice, three_cells, three_cells_under, window,
 }
 import ./site { Rule, Site }
 import ./site_file
@@ -23,7 +23,7 @@ test "the ray that a rule keeps open serves the plain count too" {
 }
 
 test "a design keeps the rules, and one more story anywhere would break them" (seed: Int) {
-  site = each(random_sites(seed) + [ruled_site(seed)])
+  site = each(random_sites(seed))
   stories = design(site)
   expect verify(site, stories) is not none
   for cell in 0..stories.size {
@@ -77,7 +77,7 @@ test "more effort finds a larger design" {
 }
 
 test "on a small lot, no design is larger than the one that's found" (seed: Int) {
-  site = each(random_sites(seed) + [ruled_site(seed)])
+  site = each(random_sites(seed))
   expect design(site).sum() == model.largest_total(site)
 }
 
@@ -99,7 +99,7 @@ test "a short run repairs any design, and never shrinks a valid one" (
   pick: u16,
   steps: u8,
 ) {
-  site = each(random_sites(seed) + [ruled_site(seed)])
+  site = each(random_sites(seed))
   designs = model.every_design(site)
   start = designs[Int(pick) % designs.size]
   adapted = adapted_design(Problem(site), start, steps)

@@ -5,13 +5,13 @@ import ./costs { Cost, with_costs }
 import ./exposure { only_sunny_rays_are_traced }
 import ./geometry { Block, passes_through }
 import ./problem { Problem }
-import ./requirement { list_requirements }
+import ./requirement { list_groups, list_requirements }
 import ./search { Effort }
 import ./site { Site, Stories, Window, is_within_limits }
 import ./sunshine { Verified, is_measured, is_protected, is_sunny, sun_before, verify }
 import ./top_up { is_full, is_stuck }
 
-pub data Study { design: Verified, costs: List<Cost> }
+pub data Study { design: Verified, window_costs: List<Cost>, rule_costs: List<Cost> }
 
 // Whether one more story on this cell would leave some window with less sun than it's owed.
 pub spec fn would_darken(site: Site, stories: [Stories], cell: Int) -> Bool {
@@ -70,14 +70,16 @@ pub fn Study.new(site: Site, effort: Effort) -> Study {
 
   // Both the design and the costs get the effort that was asked for.
   claim before search.largest_design(_, given) { given == effort }
-  claim before with_costs(_, _, given) { given == effort }
+  claim before with_costs(_, _, _, given) { given == effort }
 
   problem = Problem(site)
-  found = with_costs(problem, search.largest_design(problem, effort), effort)
+  windows = site.windows.size
+  groups = list_groups(windows, site.rules.size)
+  found = with_costs(problem, groups, search.largest_design(problem, effort), effort)
   design =
     verify(site, found.stories) else panic("the search returned a design that breaks the rules")
   proof no_floor_is_wasted(site, problem, found.stories)
-  Study { design, costs: found.costs }
+  Study { design, window_costs: found.costs[..windows], rule_costs: found.costs[windows..] }
 }
 
 // A ray that an existing building blocks never restricts the new one. Such rays can be added,
@@ -86,7 +88,9 @@ pub proof fn blocked_rays_change_nothing(site: Site, other: Site, effort: Effort
   require site.lot == other.lot, site.windows == other.windows, site.rules == other.rules
   require every window in site.windows { sun_before(site, window) == sun_before(other, window) }
   claim if Study(site, effort) returns study and Study(other, effort) returns again {
-    study.design.stories == again.design.stories and study.costs == again.costs
+    study.design.stories == again.design.stories
+      and study.window_costs == again.window_costs
+      and study.rule_costs == again.rule_costs
   }
 
   only_sunny_rays_are_traced(site, other, list_requirements(site.windows, site.rules))

@@ -1,7 +1,6 @@
 import ./model
 import ./sample_sites {
-  hours, house, lot, random_sites, ruled_site, sample, solstice, three_cells, three_cells_under,
-  window,
+  hours, house, lot, random_sites, sample, solstice, three_cells, three_cells_under, window,
 }
 import ./sun { Facing }
 
@@ -68,7 +67,7 @@ test "the lot's first row is at the top of the plan" {
 }
 
 test "any design is judged and measured as the model has it" (seed: Int, pick: u16) {
-  site = each(random_sites(seed) + [ruled_site(seed)])
+  site = each(random_sites(seed))
   designs = model.every_design(site)
   design = designs[Int(pick) % designs.size]
   neighbors = model.neighbors(site)
