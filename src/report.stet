@@ -3,18 +3,29 @@ import time { Date }
 import unicode { Align, format_table }
 import ./costs { Cost }
 import ./geometry { steps_per_unit }
-import ./site { Length, Lot, Site, Stories, Window }
+import ./site { Length, Lot, SampleCount, Site, Stories, Window }
 import ./study { Study }
 import ./sun { Sample }
 import ./sunshine { Sunshine }
 
+// What a table of costs is about.
+table Subject | heading: Str {
+  window      | "Window"
+  rule        | "Rule"
+}
+
 pub fn report(site: Site, study: Study) -> Text {
-  [
+  var sections: List<Text> = [
     area_section(site, study.design.stories),
     heights_section(site, study.design.stories),
     sunshine_section(site, study.design.sunshine),
-    costs_section(site, study.window_costs),
-  ].join("\n")
+  ]
+
+  has_rules = not site.rules.is_empty()
+  if has_rules { sections.push(rules_section(site, study.design.sunshine)) }
+  sections.push(costs_section(site, :window, study.window_costs))
+  if has_rules { sections.push(costs_section(site, :rule, study.rule_costs)) }
+  sections.join("\n")
 }
 
 fn area_section(site: Site, stories: [Stories]) -> Text {
@@ -74,8 +85,7 @@ fn sunshine_section(site: Site, sunshine: [Sunshine]) -> Text {
 
 fn remark(site: Site, window: Window, sunshine: Sunshine) -> Str? {
   Sunshine { before, after } = sunshine
-  if before.is_empty() { return "has no sun now" }
-  if before.size < window.required { return "already below, loses none" }
+  if shortage(window.required, before.size) is some(text) { return text }
   if site.dates.any(date => count_on(date, before) > 0 and count_on(date, after) == 0) {
     return "loses a whole day's sun"
   }
@@ -83,20 +93,49 @@ fn remark(site: Site, window: Window, sunshine: Sunshine) -> Str? {
   none
 }
 
+fn shortage(required: SampleCount, before: Size) -> Str? {
+  if before == 0 { return "has no sun now" }
+  if before < required { return "already below, loses none" }
+  none
+}
+
 fn count_on(date: Date, samples: [Sample]) -> Int { samples.count(sample => sample.date == date) }
 
-fn costs_section(site: Site, costs: [Cost]) -> Text {
-  var ranked = List.filled_by(costs.size, index => (site.windows[index].name, costs[index]))
+fn rules_section(site: Site, sunshine: [Sunshine]) -> Text {
+  var rows: List<List<Text>> = [["Rule", "Window", "Required", "Before", "After"]]
+  for rule in site.rules {
+    for index, window in site.windows {
+      if not rule.covers(window) { continue }
+      before = rule.count_in(sunshine[index].before)
+      after = rule.count_in(sunshine[index].after)
+      var row: List<Text> = [rule.name, window.name, "{rule.required}", "{before}", "{after}"]
+      if shortage(rule.required, before) is some(text) { row.push(text) }
+      rows.push(row)
+    }
+  }
+
+  "Sunshine under each rule\n" + format_table(rows, [:left, :left, :right, :right, :right])
+}
+
+fn costs_section(site: Site, subject: Subject, costs: [Cost]) -> Text {
+  names = match subject {
+    :window => site.windows.map(window => window.name)
+    :rule => site.rules.map(rule => rule.name)
+  }
+
+  var ranked = List.filled_by(costs.size, index => (names[index], costs[index]))
   ranked.retain(((_, cost)) => cost.alone > 0)
-  if ranked.is_empty() { return "No window costs any floor area.\n" }
+  if ranked.is_empty() { return "No {subject.name} costs any floor area.\n" }
 
   ranked.sort_by(((_, cost)) => (-cost.if_waived, -cost.alone))
-  var rows: List<List<Text>> = [["Window", "Gained if it's waived", "Lost if it's the only one"]]
+  var rows: List<List<Text>> = [
+    [subject.heading, "Gained if it's waived", "Lost if it's the only one"],
+  ]
   for (name, cost) in ranked {
     rows.push([name, area(site, cost.if_waived), area(site, cost.alone)])
   }
 
-  "Windows that cost the most floor area, as estimated by searching again\n"
+  "{subject.heading}s that cost the most floor area, as estimated by searching again\n"
     + format_table(rows, [:left, :right, :right])
 }
 

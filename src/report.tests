@@ -1,5 +1,6 @@
 import ./model
-import ./sample_sites { random_sites, three_cells, window }
+import ./sample_sites { random_sites, ruled_site, three_cells, window }
+import ./site { Rule }
 
 fn site_in_feet(names: [Str]) -> Site {
   var site = three_cells(0)
@@ -17,11 +18,27 @@ test "windows are ranked by one cost and then the other, and free ones are left 
     Cost { if_waived: 1, alone: 2 },
   ]
 
-  expect costs_section(site_in_feet(["A", "B", "C", "D"]), costs).lines()[2..] == [
+  expect costs_section(site_in_feet(["A", "B", "C", "D"]), :window, costs).lines()[2..] == [
     "D                  156.25 ft²                  312.5 ft²",
     "C                       0 ft²                 10,000 ft²",
     "A                       0 ft²                    625 ft²",
   ]
+}
+
+test "rules are ranked and left out in the same way, and ties keep their order" {
+  var site = site_in_feet([])
+  site.rules = ["Z", "Free", "Y", "X"].map(name => Rule { name, required: 1 })
+  (free, tied) = (Cost { if_waived: 0, alone: 0 }, Cost { if_waived: 0, alone: 4 })
+
+  expect costs_section(site, :rule, [tied, free, tied, Cost { if_waived: 1, alone: 2 }]).lines()
+    == [
+      "Rules that cost the most floor area, as estimated by searching again",
+      "Rule  Gained if it's waived  Lost if it's the only one",
+      "X                156.25 ft²                  312.5 ft²",
+      "Z                     0 ft²                    625 ft²",
+      "Y                     0 ft²                    625 ft²",
+    ]
+  expect costs_section(site, :rule, List.filled(4, free)) == "No rule costs any floor area.\n"
 }
 
 test "with no windows, the lot is built to its limits" {
@@ -83,4 +100,29 @@ test "the model accepts the printed heights, and finds the printed sunshine" (se
 
     expect rows[index] == expected
   }
+}
+
+test "the model finds the printed sunshine under each rule" (seed: Int) {
+  site = ruled_site(seed)
+  text = report(site, Study(site, 1))
+  sections = text.split_text("\n\n").list()
+  stories = read_heights(sections[1], site.lot)
+  var expected = List<Text>()
+  for rule in site.rules {
+    for index, neighbor in model.neighbors(site) {
+      if not neighbor.rules.has(rule) { continue }
+      before = neighbor.before().count(sample => model.is_for(rule, sample))
+      after = neighbor.after(stories).count(sample => model.is_for(rule, sample))
+      var row = "{rule.name} {site.windows[index].name} {rule.required} {before} {after}"
+      if before == 0 {
+        row += " has no sun now"
+      } else if before < rule.required {
+        row += " already below, loses none"
+      }
+
+      expected.push(row)
+    }
+  }
+
+  expect sections[3].lines()[2..].map(line => line.words().list().join(" ")) == expected
 }
