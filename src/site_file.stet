@@ -6,8 +6,10 @@ import ./geometry {
   Block, Footprint, Point, Span, enclosing, enclosing_ahead, is_in_the_open, is_open_ahead,
   steps_per_unit,
 }
-import ./site { Lot, SampleCount, Site, Stories, Unit, Window, is_in_range, is_within_limits }
-import ./sun { Bearing, Facing, Hours, Latitude, SampleMinutes, Sky }
+import ./site {
+  Lot, Rule, SampleCount, Site, Stories, Unit, Window, is_counted, is_in_range, is_within_limits,
+}
+import ./sun { Bearing, Facing, Hours, Latitude, Sample, SampleMinutes, Sky }
 
 pub data InvalidSite { reason: Text }
 
@@ -30,6 +32,7 @@ data SiteFile {
   lot: LotEntry,
   buildings: List<BuildingEntry> = [],
   windows: List<WindowEntry>,
+  rules: List<RuleEntry> = [],
 }
 
 SiteFile is Json
@@ -46,6 +49,15 @@ data WindowEntry {
   required_samples: SampleCount?,
 }
 
+// Its lists may be empty here, so that the refusal can name the rule.
+data RuleEntry {
+  name: Name,
+  required_samples: SampleCount,
+  dates: List<Date>?,
+  hours: Hours?,
+  windows: List<Text>?,
+}
+
 // Whether a building stays off every cell that may be built on.
 spec fn leaves_room(building: Block, lot: Lot) -> Bool {
   every cell, limit in lot.max_stories {
@@ -55,6 +67,17 @@ spec fn leaves_room(building: Block, lot: Lot) -> Bool {
 
 spec fn faces_out(window: Window, buildings: [Block]) -> Bool {
   if window.facing is some(facing) { is_open_ahead(window.position, facing.heading, buildings) }
+}
+
+spec fn picks_from<T: Exact>(listed: [T], known: [T]) -> Bool {
+  listed.size > 0 and listed.all_distinct(item => item) and every item in listed { known.has(item) }
+}
+
+// Whether a rule's dates and windows, where it lists them, are some of the site's.
+spec fn picks_from_site(rule: Rule, dates: [Date], windows: [Text]) -> Bool {
+  has_known_dates = if rule.dates is some(listed) { picks_from(listed, dates) }
+  has_known_windows = if rule.windows is some(listed) { picks_from(listed, windows) }
+  has_known_dates and has_known_windows
 }
 
 pub fn parse(source: [u8]) -> Site {
@@ -82,13 +105,25 @@ pub fn parse(source: [u8]) -> Site {
     }
   }
 
+  // No rule misses a home or a day for a slip in its lists, and no two share a name.
+  claim if succeeds {
+    result.rules.all_distinct(rule => rule.name) and every rule in result.rules {
+      picks_from_site(rule, result.dates, result.windows.map(window => window.name))
+    }
+  }
+
   file = json.decode_strict<SiteFile>(source) catch e { fail InvalidSite { reason: "{e}" } }
   if first_repeat(file.dates) is some(date) {
     fail InvalidSite { reason: "the date {date} is listed twice" }
   }
 
-  if first_repeat(file.windows.map(window => window.name)) is some(name) {
+  window_names: List<Text> = file.windows.map(window => window.name)
+  if first_repeat(window_names) is some(name) {
     fail InvalidSite { reason: "two windows are named \"{name}\"" }
+  }
+
+  if first_repeat(file.rules.map(rule => rule.name)) is some(name) {
+    fail InvalidSite { reason: "two rules are named \"{name}\"" }
   }
 
   if file.hours is some(hours) and hours.length() < 1m * file.sample_minutes {
@@ -110,6 +145,7 @@ pub fn parse(source: [u8]) -> Site {
     }
   }
 
+  rules = file.rules.map(entry => read_rule(entry, sky, samples, window_names))
   lot = read_lot(file.lot)
   buildings = file.buildings.map(entry => read_building(entry, lot))
   windows = file.windows.map(entry => read_window(entry, file, buildings, lot))
@@ -118,9 +154,54 @@ pub fn parse(source: [u8]) -> Site {
     lot,
     buildings,
     windows,
+    rules,
     dates: sky.dates,
     sample_minutes: sky.sample_minutes,
     samples,
+  }
+}
+
+fn read_rule(entry: RuleEntry, sky: Sky, samples: [Sample], window_names: [Text]) -> Rule {
+  claim if succeeds {
+    result.name == entry.name and picks_from_site(result, sky.dates, window_names)
+  }
+
+  // It's only left with nothing to count if the sun doesn't rise on any of its dates.
+  claim if succeeds {
+    (any sample in samples { is_counted(result, sample) })
+      or not Sky { ..sky, dates: result.dates else sky.dates }.has_daylight()
+  }
+
+  RuleEntry { name, required_samples, dates, hours, windows } = entry
+  subject = "the rule \"{name}\""
+  if dates is some(listed) { check_list(subject, "dates", listed, sky.dates) }
+  if windows is some(listed) { check_list(subject, "windows", listed, window_names) }
+  if hours is some(own) and sky.hours is some(all) and (own.from < all.from or all.to < own.to) {
+    fail InvalidSite { reason: "{subject} has hours that reach outside the site's" }
+  }
+
+  rule = Rule { name, required: required_samples, dates, hours, windows }
+  if rule.count_in(samples) == 0 and Sky { ..sky, dates: dates else sky.dates }.has_daylight() {
+    advice = "A sample is taken in the middle of its period"
+    fail InvalidSite { reason: "{subject} counts no sample with the sun up. {advice}" }
+  }
+
+  rule
+}
+
+fn check_list<T: Key + Copy + Shown>(subject: Str, field: Str, listed: [T], known: [T]) {
+  claim succeeds == picks_from(listed, known)
+
+  if listed.is_empty() {
+    fail InvalidSite { reason: "{subject} lists no {field}. Leave \"{field}\" out to mean all" }
+  }
+
+  if first_repeat(listed) is some(item) {
+    fail InvalidSite { reason: "{subject} lists \"{item}\" twice" }
+  }
+
+  if listed.first_where(item => not known.has(item)) is some(item) {
+    fail InvalidSite { reason: "{subject} lists \"{item}\", which isn't one of the site's {field}" }
   }
 }
 

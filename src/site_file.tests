@@ -1,5 +1,5 @@
 import random { Rng }
-import ./sample_sites { on_the_hour }
+import ./sample_sites { equinox, on_the_hour }
 
 const valid = [
   `{"latitude": 40, "dates": ["2027-03-20"], "hours": {"from": "09:00", "to": "15:00"},`,
@@ -259,8 +259,103 @@ test "a building may touch the lot, and stand only on cells of 0 stories" {
     .starts_with(`the building "Flats" stands on row 1, column 1 of the lot.`)
 }
 
+fn with_rules(rules: Str) -> Text { valid.replace(`"lot":`, "\"rules\": [{rules}], \"lot\":") }
+
+// Why the file is refused with a rule named R that has these fields too.
+fn rule_refusal(fields: Str) -> Text {
+  source = with_rules(`{"name": "R", "required_samples": 1, ` + fields + "}")
+  _ = parse(source) catch e { return e.reason }
+  "accepted"
+}
+
+fn hours_refusal(from: Str, to: Str) -> Text {
+  rule_refusal("\"hours\": \{\"from\": \"{from}\", \"to\": \"{to}\"}")
+}
+
+const two_rules = [
+  `{"name": "Year", "required_samples": 9},`,
+  `{"name": "Noon", "required_samples": 0, "dates": ["2027-03-20"],`,
+  `"hours": {"from": "11:00", "to": "13:00"}, "windows": ["B", "A"]}`,
+].join("\n")
+
+test "rules are read in order, and add no samples" {
+  hours = Hours { from: on_the_hour(11), to: on_the_hour(13) }
+  noon = Rule { name: "Noon", required: 0, dates: [equinox], hours, windows: ["B", "A"] }
+  expect parse(with_rules(two_rules))
+    == Site { ..parse(valid), rules: [Rule { name: "Year", required: 9 }, noon] }
+  expect parse(with_rules("")) == parse(valid)
+}
+
+test "a rule's name, values and fields are checked as elsewhere" {
+  refused = [
+    (`"Year"`, `"Noon"`, `two rules are named "Noon"`),
+    (`"Year"`, `" "`, `"rules[0].name": can't be blank`),
+    (`: 9`, `: -1`, `"rules[0].required_samples": can't be negative`),
+    (`13:00`, `11:00`, `"rules[1].hours": must start before they end`),
+    (`, "required_samples": 9`, "", `"rules[0].required_samples"`),
+    (`"windows"`, `"window"`, `"rules[1]": line 5: window isn't allowed here`),
+  ]
+
+  (before, after, reason) = each(refused)
+  _ = parse(with_rules(two_rules.replace(before, after))) catch e {
+    expect e.reason.starts_with(reason)
+    return
+  }
+
+  panic("it was accepted")
+}
+
+test "a rule's dates and windows have to be some of the site's, each listed once" {
+  expect rule_refusal(`"dates": []`) == `the rule "R" lists no dates. Leave "dates" out to mean all`
+  expect rule_refusal(`"dates": ["2027-03-20", "2027-03-20"]`)
+    == `the rule "R" lists "2027-03-20" twice`
+  expect rule_refusal(`"dates": ["2027-03-20", "2028-03-20"]`)
+    == `the rule "R" lists "2028-03-20", which isn't one of the site's dates`
+
+  expect rule_refusal(`"windows": []`)
+    == `the rule "R" lists no windows. Leave "windows" out to mean all`
+  expect rule_refusal(`"windows": ["A", "B", "A"]`) == `the rule "R" lists "A" twice`
+  expect rule_refusal(`"windows": ["A", "b"]`)
+    == `the rule "R" lists "b", which isn't one of the site's windows`
+}
+
+test "a rule's hours have to be within the site's, and hold the middle of a period" {
+  outside = `the rule "R" has hours that reach outside the site's`
+  expect hours_refusal("09:00", "15:00") == "accepted"
+  expect hours_refusal("08:59", "15:00") == outside
+  expect hours_refusal("09:00", "15:01") == outside
+
+  expect hours_refusal("12:07:30", "12:07:31") == "accepted"
+  expect hours_refusal("12:00", "12:07:30")
+    .starts_with(`the rule "R" counts no sample with the sun up.`)
+}
+
+test "a rule is refused exactly when the sun rises on its dates and it counts none" (seed: Int) {
+  var rng = random.new(seed)
+  for _ in 0..20 {
+    latitude = F64(rng.between(-90, 90))
+    dates = [6, 12, rng.between(1, 5)].map(month => Date { year: 2027, month, day: 21 })
+    first = rng.below(3)
+    picked = copy dates[first..rng.between(first + 1, 3)]
+    from = rng.between(0, 22)
+    hours = Hours { from: on_the_hour(from), to: on_the_hour(rng.between(from + 1, 23)) }
+    rule = RuleEntry { name: "R", required_samples: 1, dates: picked, hours, windows: none }
+    file = SiteFile { ..json.decode<SiteFile>(valid), latitude, dates, hours: none, rules: [rule] }
+
+    // Whole hours hold whole periods, so these are the samples that the rule should count.
+    own = Sky { latitude, grid_bearing: 0.0, dates: picked, sample_minutes: 15, hours }
+    noons = Sky { ..own, sample_minutes: 24 * 60, hours: none }
+    if own.samples().is_empty() and not noons.samples().is_empty() {
+      expect parse(json.encode(file)) fails InvalidSite { .. }
+    } else {
+      site = parse(json.encode(file))
+      expect site.samples.filter(sample => site.rules[0].counts(sample)) == own.samples()
+    }
+  }
+}
+
 test "a damaged file is read or refused, with no panic" (position: u16, new_byte: u8?) {
-  var source = copy valid.bytes
+  var source = copy each(valid, with_rules(two_rules)).bytes
   index = Int(position) % source.size
   if new_byte is some(byte) { source[index] = byte } else { source.truncate(index) }
   _ = parse(source) catch e { expect not e.reason.is_empty() }
