@@ -66,7 +66,7 @@ test "on a small lot, the costs are exact" (seed: Int) {
     }
   })
 
-  windows = site.windows.map(window => Window { ..window, required: 0 })
+  windows = site.windows.map(window => Window { ..window, required: none })
   of_rules = List.filled_by(site.rules.size, index => {
     var others = copy site.rules
     only = Site { ..site, windows, rules: [others.remove(index)] }

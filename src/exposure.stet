@@ -69,7 +69,8 @@ fn quotas_today(site: Site, requirements: [Requirement]) -> List<Quota> {
   requirements.map(requirement => {
     window = site.windows[requirement.window]
     sunny = today[requirement.window]
-    position = requirement.rule else return Quota { window, sunny, required: window.required }
+    position = requirement.rule
+      else return Quota { window, sunny, required: window.required else 0 }
     rule = site.rules[position]
     Quota { window, sunny: sunny.filter(sample => rule.counts(sample)), required: rule.required }
   })

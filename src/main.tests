@@ -328,3 +328,62 @@ test "an empty list of rules changes nothing" with scenarios {
       == run_command("site.json")
   })
 }
+
+test "rules may overlap, and cover windows that have no plain count" with scenarios {
+  input = elm_row([
+    `"lot": {"cell_size": 10, "story_height": 3, "max_stories": [[6, 9, 9, 6]]},`,
+    `"windows": [{"name": "Kitchen", "x": 9, "y": 22, "z": 1.5, "facing": 180},`,
+    `{"name": "Parlor", "x": 33, "y": 22, "z": 4.5, "facing": 180},`,
+    `{"name": "Nursery", "x": 22, "y": 22, "z": 1.5, "facing": 180, "required_samples": 6}],`,
+    `"rules": [{"name": "Year", "required_samples": 6, "windows": ["Parlor", "Kitchen"]},`,
+    `{"name": "Playtime", "hours": {"from": "10:30", "to": "13:30"}, "windows": ["Nursery"],`,
+    `"required_samples": 4}, {"name": "Winter morning", "dates": ["2027-12-21"],`,
+    `"hours": {"from": "08:00", "to": "12:00"}, "required_samples": 1}]}`,
+  ]).replace(`"sample_minutes": 30`, `"sample_minutes": 60`)
+
+  stdout = """
+    Largest floor area found: 1,800 m², of the 3,000 m² that the height limits allow
+
+    Allowed heights, in stories of 3 m on cells of 10 m
+    6  9  1  2
+
+    Sunshine, in samples of 60 minutes
+    Window   Required  Before  After  2027-03-20  2027-12-21
+    Kitchen         -      16      6      4 of 8      2 of 8
+    Parlor          -      16     13      7 of 8      6 of 8
+    Nursery         6      16      8      5 of 8      3 of 8
+
+    Sunshine under each rule
+    Rule            Window   Required  Before  After
+    Year            Kitchen         6      16      6
+    Year            Parlor          6      16     13
+    Playtime        Nursery         4       6      4
+    Winter morning  Kitchen         1       4      1
+    Winter morning  Parlor          1       4      4
+    Winter morning  Nursery         1       4      3
+
+    Windows that cost the most floor area, as estimated by searching again
+    Window   Gained if it's waived  Lost if it's the only one
+    Nursery                 500 m²                   1,000 m²
+    Kitchen                 200 m²                     700 m²
+
+    Rules that cost the most floor area, as estimated by searching again
+    Rule            Gained if it's waived  Lost if it's the only one
+    Winter morning                 100 m²                   1,100 m²
+    Playtime                       100 m²                   1,000 m²
+    Year                             0 m²                     200 m²
+
+    """
+
+  with_tool(() => { expect run_command("-", input) == CommandResult { stdout } })
+}
+
+test "a window with no plain count and no rule is refused by name" with scenarios {
+  rule =
+    `{"name": "Winter", "dates": ["2027-12-21"], "windows": ["Kitchen"], "required_samples": 4}`
+  input = two_windows_under(rule).replace(`"required_samples": 14, `, "")
+  advice = `"required_samples", its own or the site's, or a rule that covers it`
+  with_tool(() => {
+    expect run_command("-", input) == refused(`the window "Parlor" needs ` + advice)
+  })
+}

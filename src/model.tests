@@ -14,7 +14,7 @@ const ceiling = 60 * ticks
 data Path { sample: Sample, room: List<Int?> }
 
 // Its rules are those that cover it.
-pub type Neighbor { required: Int, pub rules: List<Rule>, sunny: List<Path> }
+pub type Neighbor { required: Int?, pub rules: List<Rule>, sunny: List<Path> }
 
 pub fn neighbors(site: Site) -> List<Neighbor> {
   site.windows.map(window => Neighbor {
@@ -57,8 +57,8 @@ pub fn Neighbor.after(self, design: [Stories]) -> List<Sample> {
 }
 
 pub fn Neighbor.accepts(self, design: [Stories]) -> Bool {
-  @keeps(@required, _ => true, design)
-    and @rules.all(rule => @keeps(rule.required, sample => is_for(rule, sample), design))
+  if @required is some(required) and not @keeps(required, _ => true, design) { return false }
+  @rules.all(rule => @keeps(rule.required, sample => is_for(rule, sample), design))
 }
 
 fn Neighbor.keeps(self, required: Int, counts: fn(Sample) -> Bool, design: [Stories]) -> Bool {
@@ -168,7 +168,9 @@ test "the drawn sites often have the cases that they're meant to try" {
 
       if neighbor.accepts(site.lot.max_stories) { continue }
       if window.facing is not none { walls_that_restrict += 1 }
-      if neighbor.sunny.size < neighbor.required { already_below += 1 }
+      if neighbor.required is some(required) and neighbor.sunny.size < required {
+        already_below += 1
+      }
     }
   }
 

@@ -69,7 +69,8 @@ fn sunshine_section(site: Site, sunshine: [Sunshine]) -> Text {
   var rows: List<List<Text>> = [headings + dates.map(date => "{date}")]
   for index, window in site.windows {
     Sunshine { before, after } = sunshine[index]
-    var row: List<Text> = [window.name, "{window.required}", "{before.size}", "{after.size}"]
+    required: Text = if window.required is some(count) { "{count}" } else { "-" }
+    var row: List<Text> = [window.name, required, "{before.size}", "{after.size}"]
     for date in dates {
       row.push("{count_on(date, after)} of {count_on(date, before)}")
     }
@@ -93,9 +94,9 @@ fn remark(site: Site, window: Window, sunshine: Sunshine) -> Str? {
   none
 }
 
-fn shortage(required: SampleCount, before: Size) -> Str? {
+fn shortage(required: SampleCount?, before: Size) -> Str? {
   if before == 0 { return "has no sun now" }
-  if before < required { return "already below, loses none" }
+  if required is some(count) and before < count { return "already below, loses none" }
   none
 }
 

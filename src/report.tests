@@ -82,7 +82,8 @@ test "the model accepts the printed heights, and finds the printed sunshine" (se
   for index, neighbor in model.neighbors(site) {
     Window { name, required, .. } = site.windows[index]
     (before, after) = (neighbor.before(), neighbor.after(stories))
-    var expected = "{name} {required} {before.size} {after.size}", loses_a_day = false
+    plain = required.map(count => "{count}") else "-"
+    var expected = "{name} {plain} {before.size} {after.size}", loses_a_day = false
     for date in site.dates {
       had = before.count(sample => sample.date == date)
       kept = after.count(sample => sample.date == date)
@@ -92,7 +93,7 @@ test "the model accepts the printed heights, and finds the printed sunshine" (se
 
     if before.is_empty() {
       expected += " has no sun now"
-    } else if before.size < required {
+    } else if required is some(count) and before.size < count {
       expected += " already below, loses none"
     } else if loses_a_day {
       expected += " loses a whole day's sun"

@@ -3,7 +3,8 @@ import ./geometry { Block }
 import ./site { Rule, Site, Window, is_covered }
 import ./sunshine { keeps_plain_count, keeps_rule }
 
-// A window's part in a rule, or else its plain count. Both are positions in the site's lists.
+// A window's part in a rule, or else its plain count. Both are positions in the site's lists. For a
+// window with no plain count, the second kind asks for nothing.
 pub data Requirement { window: Size, rule: Size? }
 
 pub spec fn Requirement.applies(self, windows: [Window], rules: [Rule]) -> Bool {

@@ -125,10 +125,13 @@ pub fn surrounded_site(seed: Int) -> Site {
 }
 
 // A surrounded site with up to three rules, whose hours begin and end exactly on samples. Its plain
-// counts are halved, so that the rules often decide.
+// counts are low or missing, so that the rules often decide.
 pub fn ruled_site(seed: Int) -> Site {
   var rng = random.stream(seed, 1), site = surrounded_site(seed)
-  for edit neighbor in site.windows { neighbor.required /= 2 }
+  for edit neighbor in site.windows {
+    neighbor.required = if rng.below(3) == 0 { none } else { rng.below(5) }
+  }
+
   site.rules = List.filled_by(rng.between(1, 3), index => {
     var rule = Rule { name: "rule-{index}", required: rng.below(5) }
     if rng.below(2) == 0 { rule.dates = [site.dates[rng.below(2)]] }

@@ -31,8 +31,8 @@ pub fn is_in_range(
 pub data Window {
   name: Text,
   position: Point,
-  facing: Facing?,  // A skylight has none.
-  required: SampleCount,
+  facing: Facing?,         // A skylight has none.
+  required: SampleCount?,  // Its plain count, of all the samples. It may have just rules.
 }
 
 // A count that each of some windows has to keep, of the samples on some dates and in some hours.

@@ -7,7 +7,8 @@ import ./geometry {
   steps_per_unit,
 }
 import ./site {
-  Lot, Rule, SampleCount, Site, Stories, Unit, Window, is_counted, is_in_range, is_within_limits,
+  Lot, Rule, SampleCount, Site, Stories, Unit, Window, is_counted, is_covered, is_in_range,
+  is_within_limits,
 }
 import ./sun { Bearing, Facing, Hours, Latitude, Sample, SampleMinutes, Sky }
 
@@ -69,6 +70,10 @@ spec fn faces_out(window: Window, buildings: [Block]) -> Bool {
   if window.facing is some(facing) { is_open_ahead(window.position, facing.heading, buildings) }
 }
 
+spec fn has_a_count(window: Window, rules: [Rule]) -> Bool {
+  window.required is not none or any rule in rules { is_covered(rule, window) }
+}
+
 spec fn picks_from<T: Exact>(listed: [T], known: [T]) -> Bool {
   listed.size > 0 and listed.all_distinct(item => item) and every item in listed { known.has(item) }
 }
@@ -103,6 +108,11 @@ pub fn parse(source: [u8]) -> Site {
         }
       }
     }
+  }
+
+  // Every window has a plain count or a rule.
+  claim if succeeds {
+    every window in result.windows { has_a_count(window, result.rules) }
   }
 
   // No rule misses a home or a day for a slip in its lists, and no two share a name.
@@ -148,7 +158,7 @@ pub fn parse(source: [u8]) -> Site {
   rules = file.rules.map(entry => read_rule(entry, sky, samples, window_names))
   lot = read_lot(file.lot)
   buildings = file.buildings.map(entry => read_building(entry, lot))
-  windows = file.windows.map(entry => read_window(entry, file, buildings, lot))
+  windows = file.windows.map(entry => read_window(entry, file, buildings, lot, rules))
   Site {
     unit: file.unit,
     lot,
@@ -243,10 +253,18 @@ fn read_building(entry: BuildingEntry, lot: Lot) -> Block {
 
 // A window that's inside a building, or faces into one, would have little or no sun to protect.
 // One that's inside the lot is taken for a slip, which would leave the real window unprotected.
-fn read_window(entry: WindowEntry, file: SiteFile, buildings: [Block], lot: Lot) -> Window {
+fn read_window(
+  entry: WindowEntry,
+  file: SiteFile,
+  buildings: [Block],
+  lot: Lot,
+  rules: [Rule],
+) -> Window {
   claim if succeeds {
     is_in_the_open(result.position, buildings)
       and faces_out(result, buildings)
+      and has_a_count(result, rules)
+      and result.name == entry.name
       and is_in_the_open(result.position, lot.blocks(lot.max_stories))
   }
 
@@ -273,11 +291,15 @@ fn read_window(entry: WindowEntry, file: SiteFile, buildings: [Block], lot: Lot)
     }
   }
 
-  required = entry.required_samples
-    else file.required_samples
-    else fail InvalidSite { reason: "{subject} needs \"required_samples\", its own or the site's" }
+  required = entry.required_samples else file.required_samples
+  window = Window { name: entry.name, position, facing, required }
+  if required is none and not rules.any(rule => rule.covers(window)) {
+    or_rule = if rules.is_empty() { "" } else { ", or a rule that covers it" }
+    advice = `"required_samples", its own or the site's`
+    fail InvalidSite { reason: "{subject} needs {advice}{or_rule}" }
+  }
 
-  Window { name: entry.name, position, facing, required }
+  window
 }
 
 fn cell_name(lot: Lot, cell: Size) -> Text {

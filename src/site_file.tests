@@ -286,6 +286,12 @@ test "rules are read in order, and add no samples" {
   expect parse(with_rules("")) == parse(valid)
 }
 
+test "a window needs no plain count if a rule covers it, and keeps one that it has" {
+  source = with_rules(two_rules).replace(`"required_samples": 8,`, "")
+  expect parse(source).windows.map(window => window.required) == [none, 2]
+  expect parse(with_rules(two_rules)).windows.map(window => window.required) == [8, 2]
+}
+
 test "a rule's name, values and fields are checked as elsewhere" {
   refused = [
     (`"Year"`, `"Noon"`, `two rules are named "Noon"`),

@@ -55,7 +55,7 @@ pub fn Study.new(site: Site, effort: Effort) -> Study {
 
   // Nobody reads there that they're left with less than they're owed, or that they gained sun.
   claim every index, sunshine in result.design.sunshine {
-    min(site.windows[index].required, sunshine.before.size)
+    min(site.windows[index].required else 0, sunshine.before.size)
       <= sunshine.after.size
       <= sunshine.before.size
   }

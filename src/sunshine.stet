@@ -34,9 +34,8 @@ pub spec fn is_enough(required: Int, before: Int, after: Int) -> Bool {
 }
 
 pub spec fn keeps_plain_count(site: Site, window: Window, new_building: [Block]) -> Bool {
-  before = sun_before(site, window).size
-  after = sun_after(site, window, new_building).size
-  is_enough(window.required, before, after)
+  required = window.required else return true
+  is_enough(required, sun_before(site, window).size, sun_after(site, window, new_building).size)
 }
 
 // Only the rule's own samples count, so sun at other times never makes up for them.
@@ -87,7 +86,11 @@ fn loses_too_many(required: SampleCount, before: Size, after: Size) -> Bool {
 }
 
 fn Sunshine.falls_short(self, window: Window, rules: [Rule]) -> Bool {
-  loses_too_many(window.required, @before.size, @after.size) or rules.any(rule => {
+  if window.required is some(required) and loses_too_many(required, @before.size, @after.size) {
+    return true
+  }
+
+  rules.any(rule => {
     rule.covers(window)
       and loses_too_many(rule.required, rule.count_in(@before), rule.count_in(@after))
   })
@@ -116,7 +119,7 @@ pub fn verify(site: Site, stories: [Stories]) -> Verified? {
   // Nobody who has some sun, and is owed some, is left in the dark.
   claim if result is some(design) {
     every index, window in site.windows {
-      if window.required > 0 and design.sunshine[index].before.size > 0 {
+      if (window.required else 0) > 0 and design.sunshine[index].before.size > 0 {
         design.sunshine[index].after.size > 0
       }
     }

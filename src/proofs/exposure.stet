@@ -24,7 +24,7 @@ spec fn Quota.stands_for(self, site: Site, requirement: Requirement) -> Bool {
 
   if @window != site.windows[requirement.window] { return false }
   today = sun_before(site, @window)
-  position = requirement.rule else return @sunny == today and @required == @window.required
+  position = requirement.rule else return @sunny == today and @required == (@window.required else 0)
   rule = site.rules[position]
   @sunny == today.filter(sample => is_counted(rule, sample)) and @required == rule.required
 }
