@@ -5,7 +5,7 @@ part proofs/exposure
 import parallel
 import ./geometry { Block, Footprint, Ray, clearance_is_exact, passes_through }
 import ./requirement { Requirement }
-import ./site { Lot, SampleCount, Site, Stories, Window, is_counted, is_within_limits }
+import ./site { Lot, Rule, SampleCount, Site, Stories, Window, is_counted, is_within_limits }
 import ./sun { Sample }
 import ./sunshine { is_sunny, spare_samples, sun_before, sunny_samples }
 
@@ -50,11 +50,11 @@ pub fn trace_site(site: Site, requirements: [Requirement]) -> List<Exposure> {
         result[index].is_met(stories) == requirement.is_kept(site, site.lot.blocks(stories))
       }
     }
-  } by {
-    enough_means_kept(site, requirements, site.lot.blocks(stories))
   }
 
-  trace_quotas(site.lot, quotas_today(site, requirements))
+  quotas = quotas_today(site, requirements)
+  proof quotas_decide(site, requirements, quotas)
+  trace_quotas(site.lot, quotas)
 }
 
 // A window, its sunny samples that count toward one requirement, and how many of them it's owed.

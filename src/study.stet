@@ -7,8 +7,9 @@ import ./geometry { Block, passes_through }
 import ./problem { Problem }
 import ./requirement { list_groups, list_requirements }
 import ./search { Effort }
-import ./site { Site, Stories, Window, is_within_limits }
-import ./sunshine { Verified, is_measured, is_protected, is_sunny, sun_before, verify }
+import ./site { Rule, Site, Stories, Window, is_counted, is_covered, is_within_limits }
+import ./sun { Sample }
+import ./sunshine { Verified, is_measured, is_protected, is_sunny, keeps_rule, sun_before, verify }
 import ./top_up { is_full, is_stuck }
 
 pub data Study { design: Verified, window_costs: List<Cost>, rule_costs: List<Cost> }
@@ -58,6 +59,15 @@ pub fn Study.new(site: Site, effort: Effort) -> Study {
     min(site.windows[index].required else 0, sunshine.before.size)
       <= sunshine.after.size
       <= sunshine.before.size
+  }
+
+  // Nor do they read it under any rule that covers them.
+  claim every index, sunshine in result.design.sunshine {
+    every rule in site.rules {
+      before = sunshine.before.count(sample => is_counted(rule, sample))
+      after = sunshine.after.count(sample => is_counted(rule, sample))
+      if is_covered(rule, site.windows[index]) { min(rule.required, before) <= after <= before }
+    }
   }
 
   // No floor is given up for nothing, or for a ray that an existing building blocks.

@@ -123,15 +123,41 @@ proof fn spare_rays_decide(traced: [List<Cap>], lot: Lot, quota: Quota) {
   }
 }
 
-proof fn enough_means_kept(site: Site, requirements: [Requirement], blocks: [Block]) {
-  require every requirement in requirements { requirement.applies(site.windows, site.rules) }
-  claim every requirement in requirements {
-    every quota: Quota {
-      if quota.stands_for(site, requirement) {
-        keeps_enough(quota, blocks) == requirement.is_kept(site, blocks)
-      }
+proof fn quotas_decide(site: Site, requirements: [Requirement], quotas: [Quota]) {
+  require quotas.size == requirements.size
+  require every index, requirement in requirements {
+    requirement.applies(site.windows, site.rules) and quotas[index].stands_for(site, requirement)
+  }
+
+  claim every index, requirement in requirements {
+    every blocks: [Block] {
+      keeps_enough(quotas[index], blocks) == requirement.is_kept(site, blocks)
+    }
+  } by {
+    enough_means_kept(site, requirement, quotas[index])
+  }
+}
+
+proof fn enough_means_kept(site: Site, requirement: Requirement, quota: Quota) {
+  require requirement.applies(site.windows, site.rules), quota.stands_for(site, requirement)
+  claim every blocks: [Block] {
+    keeps_enough(quota, blocks) == requirement.is_kept(site, blocks)
+  } by {
+    today = sun_before(site, quota.window)
+    filter_is(today, sample => is_sunny(quota.window, sample, blocks))
+    if requirement.rule is some(position) {
+      rule = site.rules[position]
+      filter_is(today, sample => is_counted(rule, sample))
+      either_test_first(today, rule, quota.window, blocks)
     }
   }
+}
+
+proof fn either_test_first(samples: [Sample], rule: Rule, window: Window, blocks: [Block]) {
+  spec counted = samples.filter(sample => is_counted(rule, sample))
+  spec sunny = samples.filter(sample => is_sunny(window, sample, blocks))
+  claim counted.count(sample => is_sunny(window, sample, blocks))
+    == sunny.count(sample => is_counted(rule, sample))
 }
 
 pub proof fn only_sunny_rays_are_traced(site: Site, other: Site, requirements: [Requirement]) {

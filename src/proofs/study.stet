@@ -56,4 +56,37 @@ proof fn loses_a_sample(site: Site, window: Window, lower: [Block], taller: [Blo
 
   filter_is(sunny, sample => is_sunny(window, sample, lower))
   filter_is(sunny, sample => is_sunny(window, sample, taller))
+  prove every rule in site.rules {
+    if keeps_rule(site, rule, window, lower) and not keeps_rule(site, rule, window, taller) {
+      any sample in sunny {
+        is_sunny(window, sample, lower) and not is_sunny(window, sample, taller)
+      }
+    }
+  } by {
+    no_loss_keeps_count(sunny, rule, window, lower, taller)
+    fewer_counted(sunny, rule, window, taller)
+  }
+}
+
+proof fn no_loss_keeps_count(
+  sunny: [Sample],
+  rule: Rule,
+  window: Window,
+  lower: [Block],
+  taller: [Block],
+) {
+  spec more = sunny.filter(sample => is_sunny(window, sample, lower))
+  spec fewer = sunny.filter(sample => is_sunny(window, sample, taller))
+  claim if more.count(sample => is_counted(rule, sample))
+      > fewer.count(sample => is_counted(rule, sample)) {
+    any sample in sunny {
+      is_sunny(window, sample, lower) and not is_sunny(window, sample, taller)
+    }
+  }
+}
+
+proof fn fewer_counted(sunny: [Sample], rule: Rule, window: Window, blocks: [Block]) {
+  spec left = sunny.filter(sample => is_sunny(window, sample, blocks))
+  claim left.count(sample => is_counted(rule, sample))
+    <= sunny.count(sample => is_counted(rule, sample))
 }
