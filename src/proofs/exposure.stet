@@ -147,7 +147,6 @@ proof fn enough_means_kept(site: Site, requirement: Requirement, quota: Quota) {
     filter_is(today, sample => is_sunny(quota.window, sample, blocks))
     if requirement.rule is some(position) {
       rule = site.rules[position]
-      filter_is(today, sample => is_counted(rule, sample))
       either_test_first(today, rule, quota.window, blocks)
     }
   }

@@ -41,6 +41,8 @@ proof fn darker_means_real_sun(site: Site, stories: [Stories], cell: Size) {
     if lost is some(sample) {
       prove site.samples.has(sample) and is_sunny(darker, sample, site.buildings)
       prove every other, block in taller { other == cell or block == lower[other] }
+
+      // Only this cell has changed, so it's the one that stops the ray.
       prove passes_through(darker.ray(sample), taller[cell].footprint, taller[cell].height)
     }
   }
@@ -55,7 +57,6 @@ proof fn loses_a_sample(site: Site, window: Window, lower: [Block], taller: [Blo
   }
 
   filter_is(sunny, sample => is_sunny(window, sample, lower))
-  filter_is(sunny, sample => is_sunny(window, sample, taller))
   prove every rule in site.rules {
     if keeps_rule(site, rule, window, lower) and not keeps_rule(site, rule, window, taller) {
       any sample in sunny {
