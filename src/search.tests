@@ -87,10 +87,16 @@ test "under a real sun too, no design is larger than the one that's found" (seed
   expect largest_design(problem, 1).sum() == sunlit_sites.largest_total(problem)
 }
 
+// The search can miss, on about one such site in 3,000. The next test has one.
 test "nor is any larger under a real sun with rules" (seed: Int) {
   set_time_limit(120s)
   problem = Problem(ruled_sunlit_site(seed))
   expect largest_design(problem, 1).sum() == sunlit_sites.largest_total(problem)
+}
+
+test "where the default misses a story under rules, more effort finds it" {
+  problem = Problem(ruled_sunlit_site(1176))
+  expect largest_design(problem, 2).sum() == sunlit_sites.largest_total(problem)
 }
 
 // The costs subtract one total from the other, and a short run is the likeliest to end lower.

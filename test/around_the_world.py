@@ -1,5 +1,6 @@
 #!/usr/bin/env python3
-"""Retraces the reports for small sites at any latitude and bearing, with windows in every wall."""
+"""Retraces the reports for small sites at any latitude and bearing, with windows in every wall.
+Each site is run without rules, and then with some."""
 import random
 import sys
 
@@ -61,11 +62,44 @@ def make_site(rng):
     }
 
 
-restricted = 0
+def with_rules(rng, site):
+    """Each rule's hours begin exactly at a sunny sample, if the samples are on whole minutes."""
+    names = [window["name"] for window in site["windows"]]
+    suns = list(retrace.sun_directions(site))
+    rules = []
+    for index in range(rng.randint(1, 3)):
+        rule = {"name": f"rule-{index}", "required_samples": rng.randint(0, 12)}
+        if suns:
+            sun = rng.choice(suns)
+            start = int(sun["minute"])
+            end = min(start + 60 * rng.randint(1, 6), retrace.minute_of(site["hours"]["to"]))
+            if rng.random() < 0.6:
+                rule["dates"] = [sun["date"]]
+            if rng.random() < 0.6:
+                rule["hours"] = {"from": clock(start), "to": clock(end)}
+        if index > 0 and rng.random() < 0.6:
+            rule["windows"] = rng.sample(names, rng.randint(1, len(names)))
+        rules.append(rule)
+
+    ruled = {**site, "rules": rules}
+    if rng.random() < 0.5:
+        del ruled["required_samples"]  # The first rule covers every window.
+    return ruled
+
+
+def clock(minute):
+    return f"{minute // 60:02}:{minute % 60:02}"
+
+
+restricted = cut_by_rules = 0
 for seed in range(SITES):
     print("seed", seed)
-    site = make_site(random.Random(seed))
-    restricted += retrace.check(site) < sum(map(sum, site["lot"]["max_stories"]))
+    rng = random.Random(seed)
+    site = make_site(rng)
+    stories = retrace.check(site)
+    restricted += stories < sum(map(sum, site["lot"]["max_stories"]))
+    cut_by_rules += retrace.check(with_rules(rng, site)) < stories
 
 # A site that's built to its limits shows little.
 assert restricted >= SITES // 2, restricted
+assert cut_by_rules >= SITES // 4, cut_by_rules

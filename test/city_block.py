@@ -1,5 +1,5 @@
 #!/usr/bin/env python3
-"""Retraces the report for a lot of 400 cells among 96 windows."""
+"""Retraces the report for a lot of 400 cells among 96 windows, without rules and with two."""
 import random
 import sys
 
@@ -44,3 +44,12 @@ stories = retrace.check(site)
 
 # This is the most that any search has found. Keeping each window's cheapest rays gives about 4,000.
 assert stories >= 4318, stories
+
+rules = [
+    {"name": "winter", "dates": ["2027-12-21"], "required_samples": 12},
+    {"name": "midday", "hours": {"from": "10:00", "to": "14:00"}, "required_samples": 12},
+]
+stories = retrace.check({**site, "rules": rules})
+
+# This is the most that a search eight times as long has found.
+assert stories >= 3487, stories

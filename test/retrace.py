@@ -6,6 +6,7 @@ import subprocess
 from math import acos, asin, cos, radians, sin, tau
 
 DECLINATIONS = {"2027-03-20": -0.13922, "2027-12-21": -23.43344}
+ALL_DAY = {"from": "00:00", "to": "24:00"}
 
 
 def minute_of(time):
@@ -14,8 +15,9 @@ def minute_of(time):
 
 def sun_directions(site):
     latitude, period = radians(site["latitude"]), site["sample_minutes"]
-    hours = site.get("hours", {"from": "00:00", "to": "24:00"})
-    for tilt in (radians(DECLINATIONS[date]) for date in site["dates"]):
+    hours = site.get("hours", ALL_DAY)
+    for date in site["dates"]:
+        tilt = radians(DECLINATIONS[date])
         for end in range(minute_of(hours["from"]) + period, minute_of(hours["to"]) + 1, period):
             hour_angle = radians((end - period / 2) / 4 - 180)
             altitude = asin(sin(latitude) * sin(tilt) + cos(latitude) * cos(tilt) * cos(hour_angle))
@@ -24,7 +26,8 @@ def sun_directions(site):
             azimuth = acos(max(-1, min(north, 1)))
             bearing = (azimuth if hour_angle < 0 else tau - azimuth) - radians(site["grid_bearing"])
             if altitude > 0:
-                yield {"x": level * sin(bearing), "y": level * cos(bearing), "z": sin(altitude)}
+                sun = {"x": level * sin(bearing), "y": level * cos(bearing), "z": sin(altitude)}
+                yield {**sun, "date": date, "minute": end - period / 2}
 
 
 def is_in_front(window, sun):
@@ -59,29 +62,52 @@ def blocks_of(lot, heights):
             }
 
 
+def counts_for(rule, sun):
+    hours = rule.get("hours", ALL_DAY)
+    is_in_hours = minute_of(hours["from"]) <= sun["minute"] < minute_of(hours["to"])
+    return is_in_hours and sun["date"] in rule.get("dates", DECLINATIONS)
+
+
 def check(site):
     """Returns the number of stories that were printed."""
     report = subprocess.check_output([os.environ["PROGRAM"], "-"], input=json.dumps(site).encode())
-    area, grid, sunshine, _ = (section.splitlines() for section in report.decode().split("\n\n"))
+    area, grid, sunshine, *rest = (section.splitlines() for section in report.decode().split("\n\n"))
 
-    lot = site["lot"]
+    lot, rules = site["lot"], site.get("rules", [])
     heights = [[0 if label == "." else int(label) for label in line.split()] for line in grid[1:]]
     stories = sum(map(sum, heights))
     assert list(map(len, heights)) == list(map(len, lot["max_stories"])), grid
     assert f"found: {stories * lot['cell_size']**2:,} {site.get('unit', 'm')}" in area[0], area
-    assert len(sunshine[2:]) == len(site["windows"]), sunshine
+    assert len(rest) == (3 if rules else 1), rest
 
     new_building = list(blocks_of(lot, heights))
-    kept = []
-    for window, row in zip(site["windows"], sunshine[2:]):
-        required = window.get("required_samples", site["required_samples"])
+    traced = []
+    for window in site["windows"]:
         before = sunny(window, sun_directions(site), site["buildings"])
-        after = sunny(window, before, new_building)
-        spare = len(after) - min(len(before), required)
-        counts = [str(required), str(len(before)), str(len(after))]
-        assert row.split()[:4] == [window["name"], *counts], row
-        assert spare >= 0, row
-        kept.append((window, after, spare))
+        traced.append((window, before, sunny(window, before, new_building)))
+
+    # Each is a row's names, its window, its required count, and its suns before and after.
+    expected = []
+    for window, before, after in traced:
+        required = window.get("required_samples", site.get("required_samples"))
+        expected.append(([window["name"]], window, required, before, after))
+    for rule in rules:
+        for window, *suns in traced:
+            if window["name"] in rule.get("windows", [window["name"]]):
+                counted = ([sun for sun in each if counts_for(rule, sun)] for each in suns)
+                names = [rule["name"], window["name"]]
+                expected.append((names, window, rule["required_samples"], *counted))
+
+    rows = sunshine[2:] + (rest[0][2:] if rules else [])
+    assert len(rows) == len(expected), rows
+    kept = []
+    for row, (names, window, required, before, after) in zip(rows, expected):
+        counts = ["-" if required is None else str(required), str(len(before)), str(len(after))]
+        assert row.split()[: len(names) + 3] == names + counts, row
+        if required is not None:
+            spare = len(after) - min(len(before), required)
+            assert spare >= 0, row
+            kept.append((window, after, spare))
 
     for block in new_building:
         taller = {**block, "height": block["height"] + lot["story_height"]}
