@@ -2,7 +2,7 @@
 // waived.
 import parallel
 import ./problem { Problem }
-import ./requirement { Group }
+import ./requirement { Group, Requirement }
 import ./search { Effort, adapted_design }
 import ./site { Stories }
 import ./top_up { is_full }
@@ -34,8 +34,16 @@ pub fn with_costs(
     or (result.stories.sum() > (old stories).sum() and is_full(problem, result.stories))
   claim result.costs.size == groups.size
 
+  at_risk = requirements_at_risk(problem)
   loop {
-    trials = parallel.map(groups, group => try_waiving(problem, stories, group, effort))
+    trials = parallel.map(groups, group => {
+      if at_risk.any(requirement => group.has(requirement)) {
+        try_waiving(problem, stories, group, effort)
+      } else {
+        Trial { cost: Cost { if_waived: 0, alone: 0 }, restored: stories }
+      }
+    })
+
     best = trials.max_by(trial => trial.restored.sum())
     if best is some(trial) and trial.restored.sum() > stories.sum() {
       stories = trial.restored
@@ -53,10 +61,6 @@ fn try_waiving(problem: Problem, stories: [Stories], group: Group, effort: Effor
   // None of its searches stays short when more effort is asked for.
   claim before adapted_design(_, _, steps) { steps >= effort * repair_steps }
 
-  if not is_at_risk(problem, group) {
-    return Trial { cost: Cost { if_waived: 0, alone: 0 }, restored: stories }
-  }
-
   steps = effort * (cost_steps + cost_steps_per_cell * stories.size)
   waived = adapted_design(problem.protecting(other => not group.has(other)), stories, steps)
   alone = adapted_design(problem.protecting(other => group.has(other)), stories, steps)
@@ -68,11 +72,12 @@ fn try_waiving(problem: Problem, stories: [Stories], group: Group, effort: Effor
   Trial { cost, restored: adapted_design(problem, waived, effort * repair_steps) }
 }
 
-// Whether the height limits would break any of these requirements.
-fn is_at_risk(problem: Problem, group: Group) -> Bool {
+// The requirements that the height limits would break. A group that has none costs nothing.
+fn requirements_at_risk(problem: Problem) -> List<Requirement> {
+  var at_risk = List<Requirement>()
   for index, demand in problem.demands {
-    if demand.needed > 0 and group.has(problem.requirements[index]) { return true }
+    if demand.needed > 0 { at_risk.push(problem.requirements[index]) }
   }
 
-  false
+  at_risk
 }

@@ -65,22 +65,18 @@ fn quotas_today(site: Site, requirements: [Requirement]) -> List<Quota> {
   claim result.size == requirements.size
   claim every index, quota in result { quota.stands_for(site, requirements[index]) }
 
-  today = sun_today(site)
-  requirements.map(requirement => {
-    window = site.windows[requirement.window]
-    sunny = today[requirement.window]
-    position = requirement.rule
-      else return Quota { window, sunny, required: window.required else 0 }
-    rule = site.rules[position]
-    Quota { window, sunny: sunny.filter(sample => rule.counts(sample)), required: rule.required }
-  })
+  parallel.map(requirements, requirement => quota_today(site, requirement))
 }
 
-fn sun_today(site: Site) -> List<List<Sample>> {
-  claim result.size == site.windows.size
-  claim every index, window in site.windows { result[index] == sun_before(site, window) }
+fn quota_today(site: Site, requirement: Requirement) -> Quota {
+  proved require requirement.applies(site.windows, site.rules)
+  claim result.stands_for(site, requirement)
 
-  parallel.map(site.windows, window => sunny_samples(window, site.samples, site.buildings))
+  window = site.windows[requirement.window]
+  sunny = sunny_samples(window, site.samples, site.buildings)
+  position = requirement.rule else return Quota { window, sunny, required: window.required else 0 }
+  rule = site.rules[position]
+  Quota { window, sunny: sunny.filter(sample => rule.counts(sample)), required: rule.required }
 }
 
 // It's given only each window's sunny samples, so a ray that an existing building blocks can't

@@ -70,7 +70,8 @@ fn Neighbor.keeps(self, required: Int, counts: fn(Sample) -> Bool, design: [Stor
 // In those sites, every time is on the hour.
 pub fn is_for(rule: Rule, sample: Sample) -> Bool {
   if rule.hours is some(hours) {
-    if sample.time.hour < hours.from.hour or sample.time.hour >= hours.to.hour { return false }
+    hour = sample.ms_since_midnight / 1h.ms()
+    if hour < hours.from.hour or hour >= hours.to.hour { return false }
   }
 
   if rule.dates is some(dates) { dates.any(date => date == sample.date) } else { true }

@@ -13,7 +13,7 @@ pub fn on_the_hour(hour: Int) -> TimeOfDay { TimeOfDay { hour, minute: 0, second
 pub fn hours(from: Int, to: Int) -> Hours { Hours { from: on_the_hour(from), to: on_the_hour(to) } }
 
 pub fn sample(x: Int, y: Int, z: Int) -> Sample {
-  Sample { date: equinox, time: on_the_hour(12), toward: Direction { x, y, z } }
+  Sample { date: equinox, ms_since_midnight: 12h.ms(), toward: Direction { x, y, z } }
 }
 
 pub fn window(x: Int, y: Int, z: Int, required: SampleCount) -> Window {
@@ -50,8 +50,8 @@ pub fn three_cells(required: SampleCount) -> Site {
 // 15:00 on the solstice.
 pub fn three_cells_under(required: SampleCount, rules: [Rule]) -> Site {
   var site = Site { ..three_cells(required), rules, dates: [equinox, solstice] }
-  site.samples[0].time = on_the_hour(9)
-  site.samples[2].time = on_the_hour(15)
+  site.samples[0].ms_since_midnight = 9h.ms()
+  site.samples[2].ms_since_midnight = 15h.ms()
   site.samples[2].date = solstice
   site
 }
@@ -118,7 +118,7 @@ pub fn surrounded_site(seed: Int) -> Site {
     reach = max(max(x.abs(), y.abs()), 1)
     toward = Direction { x: 5 * x / reach, y: 5 * y / reach, z: rng.between(1, 3) }
 
-    Sample { date: site.dates[index / 7], time: on_the_hour(9 + index % 7), toward }
+    Sample { date: site.dates[index / 7], ms_since_midnight: (9 + index % 7) * 1h.ms(), toward }
   })
 
   site

@@ -114,7 +114,7 @@ pub spec fn is_counted(rule: Rule, sample: Sample) -> Bool {
   }
 
   is_in_hours = if rule.hours is some(hours) {
-    hours.from.ms_since_midnight() <= sample.time.ms_since_midnight() < hours.to.ms_since_midnight()
+    hours.from.ms_since_midnight() <= sample.ms_since_midnight < hours.to.ms_since_midnight()
   }
 
   is_on_a_date and is_in_hours
@@ -132,7 +132,7 @@ pub fn Rule.counts(self, sample: Sample) -> Bool {
 
   if @dates is some(dates) and not dates.has(sample.date) { return false }
   hours = @hours else return true
-  hours.from <= sample.time and sample.time < hours.to
+  hours.from.ms_since_midnight() <= sample.ms_since_midnight < hours.to.ms_since_midnight()
 }
 
 // How many of these samples count for the rule.

@@ -23,8 +23,9 @@ pub fn Hours.length(self) -> Duration {
   Duration.from_ms(@to.ms_since_midnight() - @from.ms_since_midnight())
 }
 
-// The sun at one moment when it's up.
-pub data Sample { date: Date, time: TimeOfDay, toward: Direction }
+// The sun at one moment when it's up. Each window keeps lists of these, and a TimeOfDay would make
+// them far larger.
+pub data Sample { date: Date, ms_since_midnight: Int, toward: Direction }
 
 // The way that a wall faces on the plan. The heading keeps a turn so slight that x or y rounds
 // to 0.
@@ -65,7 +66,7 @@ pub fn Sky.samples(self) -> List<Sample> {
     for index in 0..(last - first) / period {
       middle = first + index * period + period / 2
       toward = @direction(date, F64(middle) / F64(1h.ms())) else continue
-      samples.push(Sample { date, time: TimeOfDay.from_ms_since_midnight(middle), toward })
+      samples.push(Sample { date, ms_since_midnight: middle, toward })
     }
   }
 

@@ -53,8 +53,7 @@ test "only whole periods within the hours count, each by its middle" {
   winter = Sky { ..sky(40.0, december), sample_minutes: 120, hours }
   middles = [10.0, 12.0, 14.0].filter_map(hour => winter.direction(december, hour))
   expect winter.samples().map(sample => sample.toward) == middles
-  expect winter.samples().map(sample => sample.time.ms_since_midnight())
-    == [10h.ms(), 12h.ms(), 14h.ms()]
+  expect winter.samples().map(sample => sample.ms_since_midnight) == [10h.ms(), 12h.ms(), 14h.ms()]
 }
 
 test "a direction has its full length" (latitude: Latitude, grid_bearing: Bearing, date: Date) {
