@@ -1,8 +1,8 @@
 # sunlot
 
 Shapes a roomy building on a lot while each neighboring window keeps a required amount of direct
-sun, and shows which windows cost the most floor area. It traces a ray from each window to the sun
-at each time sample, and searches for the rays to keep open.
+sun, and shows which windows and rules cost the most floor area. It traces a ray from each window to
+the sun at each time sample, and searches for the rays to keep open.
 
     stet build
     tmp/main examples/elm-street.json
@@ -53,9 +53,10 @@ bottom left corner at x = 0, y = 0. x runs to the right, y toward the top, and z
 |-|-|
 | `latitude` | Degrees north, or negative for south. |
 | `dates` | The test dates. |
-| `required_samples` | The sunny samples that each window must keep, **over all the dates together**. It can be left out if every window has its own. |
+| `required_samples` | The sunny samples that each window must keep, **over all the dates together**. This is the *plain count*. It can be left out if every window has its own, or is covered by a rule. |
 | `lot` | `cell_size`, the side of a square cell; `story_height`; and `max_stories`, each cell's limit, in rows from the top. A cell of 0 stays empty, and prints as a dot. |
 | `windows` | Each has a `name`, and a point `x`, `y`, `z`. It may have its own `required_samples`, and a `facing`, in degrees clockwise from the top of the plan. With no facing, as for a skylight, sun from any side counts. |
+| `rules` | Optional. Further counts for certain dates, hours or windows. See [Rules](#rules). |
 | `buildings` | Optional. Each is a box with a `name`, `x` and `y` as `[from, to]`, and a `height`. Use several for another shape. Leave out any that will be torn down. |
 | `grid_bearing` | Where the top of the plan points, in degrees clockwise from true north. The default is 0. |
 | `hours` | The part of the day that counts, `from` and `to`, in solar time, where the sun is highest at 12:00. The default is all day. |
@@ -73,6 +74,78 @@ every cell built to its limit. The message names the first such cell, counting r
 wall or a roof of that largest building, or above it. To protect a spot in a courtyard, give its cell
 0 stories.
 
+## Rules
+In the example, two windows lose all their December sun and still comply, since March makes up their
+count. A rule stops that. [This site](examples/elm-street-december.json) is the same but for one line,
+which keeps two hours in December:
+
+    "rules": [{ "name": "December", "dates": ["2027-12-21"], "required_samples": 8 }],
+
+```text
+Largest floor area found: 5,075 m², of the 8,400 m² that the height limits allow
+
+Allowed heights, in stories of 3 m on cells of 5 m
+10  10  10   2   2   2   2   2
+10  10  10   3   2   2   3   3
+10  10  10   3   3  10   3   4
+10  10   5   3   3  10   .   .
+ 2   6   4   4   4   6   .   .
+
+Sunshine, in samples of 15 minutes
+Window         Required  Before  After  2027-03-20  2027-12-21
+2 Elm kitchen        28      52     30    22 of 32     8 of 20
+4 Elm parlor         28      51     29    21 of 32     8 of 19
+4 Elm bedroom        28      55     34    22 of 32    12 of 23
+6 Elm parlor         28      47     30    22 of 32     8 of 15
+Nursery              16      27     16     7 of 17     9 of 10
+Oak Court 1A         28       6      6      4 of 4      2 of 2  already below, loses none
+
+Sunshine under each rule
+Rule      Window         Required  Before  After
+December  2 Elm kitchen         8      20      8
+December  4 Elm parlor          8      19      8
+December  4 Elm bedroom         8      23     12
+December  6 Elm parlor          8      15      8
+December  Nursery               8      10      9
+December  Oak Court 1A          8       2      2  already below, loses none
+
+Windows that cost the most floor area, as estimated by searching again
+Window         Gained if it's waived  Lost if it's the only one
+6 Elm parlor                1,025 m²                   2,025 m²
+4 Elm parlor                  675 m²                   2,275 m²
+Nursery                       100 m²                     100 m²
+2 Elm kitchen                  25 m²                     425 m²
+4 Elm bedroom                   0 m²                   1,050 m²
+
+Rules that cost the most floor area, as estimated by searching again
+Rule      Gained if it's waived  Lost if it's the only one
+December               1,475 m²                   3,300 m²
+```
+
+**To turn hours of sun into samples,** multiply by 60, divide by `sample_minutes` and round up. Two
+hours are 8 samples of 15 minutes, or 12 of 10 minutes. They needn't be in a row. A rule counts its
+dates all together, so for two hours on each of several dates, write a rule for each date.
+
+| Field | Meaning |
+|-|-|
+| `name` | Each rule needs its own. |
+| `required_samples` | How many of the rule's samples each window that it covers must keep. A window that's already below that loses none of them. |
+| `dates` | Some of the site's dates. The default is all. |
+| `hours` | `from` and `to`, within the site's. The default is the site's. |
+| `windows` | The names of the windows that it covers. The default is all. |
+
+A rule adds no samples. It counts the site's samples on its dates that are taken at or after its
+`from` and before its `to`, and each is taken in the middle of its period. Rules may overlap, and one
+sample may count for several. A window's plain count, its own or else the site's, applies as well,
+and never replaces a rule's. A window that has only rules shows "-" under Required.
+
+A rule is refused, by name, if its name is repeated; if its `dates` or `windows` is empty, repeats an
+entry or has one that the site lacks; if its hours reach outside the site's; or if it counts no
+sample with the sun up, unless all its dates are in a polar night.
+
+A window's costs are for its plain count and its part in every rule, together. Waiving a rule keeps
+the other rules and the plain counts, and "the only one" drops them all.
+
 ## How sure the answer is
 **Proved,** for the rounded lengths and sun directions that the program works with:
 - A block stops a ray exactly when some point of the ray is inside it.
@@ -81,11 +154,13 @@ wall or a roof of that largest building, or above it. To protect a spot in a cou
 - The new building is whole stories on each cell, standing on the ground.
 - The sunshine that's handed to the report, before and after, is exactly the samples that are in front
   of each window's wall and that no block stops, under the heights that are handed over with it.
-- The final check accepts a design exactly when it's within the height limits, every window keeps its
-  required count, and a window that's already below that count loses none.
+- A rule counts exactly the samples on its dates that are at or after its `from` and before its `to`.
+- The final check accepts a design exactly when it's within the height limits, and every window keeps
+  its plain count and, under each rule that covers it, that rule's count of that rule's samples. A
+  window that's already below a count has to lose none of the sun that counts toward it.
 - The restrictions that the search is given are neither tighter nor looser than that check.
 - No cell could take one more story. Each is at its limit, or another story there would leave some
-  window with less sun than it's owed.
+  window with less sun than its plain count or a rule owes it.
 - A ray that an existing building blocks never restricts the new one. A cell only stays below its
   limit for a ray that really reaches a window, and two sites that differ only in blocked rays get the
   same heights and costs.
@@ -93,34 +168,40 @@ wall or a roof of that largest building, or above it. To protect a spot in a cou
   on a cell that may be built on, or a repeated date.
 - No site is accepted that has a window which the lot's cells could shut in, at any heights within
   their limits.
+- No site is accepted that has a window with no plain count and no rule, two rules of one name, or a
+  rule whose dates or windows are empty, repeated or not the site's.
 
 These proofs are about runs that finish. They don't show that every valid site gets a report.
 
-**Checked on every run:** that the design is within the limits and leaves every window its sun. The
-search isn't proved to do that, so its design has to pass the final check before anything is printed.
-If it didn't, the program would stop with a panic.
+**Checked on every run:** that the design is within the limits and leaves every window its sun,
+under the plain counts and the rules. The search isn't proved to do that, so its design has to pass
+the final check before anything is printed. If it didn't, the program would stop with a panic.
 
 **Only tested:**
 - Reading the file's values, including which way a `facing` in degrees points.
 - The other refusals, what each message names, and that a valid site is accepted.
 - The sun's position, and the times that are sampled.
-- The report's text: its layout, the sunshine table, the areas and the ranking.
+- The report's text: its layout, the sunshine tables, the areas and the ranking.
+- Which counts are waived for a window's costs, and for a rule's.
 - That the search finishes and passes the final check.
 - That the area and the costs equal those from trying every design, on drawn lots of up to six cells.
-  Some are low, with neighbors on every side, and some are tall, under a real sun.
+  Some are low, with neighbors on every side, and some are tall, under a real sun. Both kinds are
+  tried with rules too.
 - That `--effort` finds a larger design on one site, and a better cost on another.
 
 Scripts also trace the printed heights again by other formulas, for one lot of 400 cells and for 60
-small ones at many latitudes and bearings.
+small ones at many latitudes and bearings, each without rules and with some.
 
-**Not guaranteed, on a lot of any size:** a larger design may exist, and the costs are estimates from
-shorter searches. A waiver may gain more or less than is shown, and a window alone may take less.
-Of 1,000 small, tall lots, all got their largest design, and 2 had a cost that was off by up to five
-stories. A miss can be far larger. On [a strip of ten cells](examples/strip.json), waiving window C is
-said to gain 16 m², which is 18 stories short of the true 304 m² that `--effort 20` finds. On one lot
-of 400 cells, a full search raised the top seven waivers' gains by up to 15%. Use `--effort` for a
-figure that matters.
+**Not guaranteed, on a lot of any size:** a larger design may exist, and the costs are estimates
+from shorter searches. A waiver may gain more or less than is shown, and a window alone may take
+less. Of 1,000 small, tall lots, all got their largest design, and 2 had a cost that was off by up
+to five stories. With two rules added, 1 of 3,000 missed its largest design by a story, and 7 of
+1,000 had a cost that was off by up to 12. A miss can be far larger. On
+[a strip of ten cells](examples/strip.json), waiving window C is said to gain 16 m², which is 18
+stories short of the true 304 m² that `--effort 20` finds. On one lot of 400 cells, a full search
+raised the top seven waivers' gains by up to 15%. Use `--effort` for a figure that matters.
 
 On four cores, with two dates and samples of 10 minutes, 400 cells with 96 windows take about 4
 seconds, and 1,600 cells with 300 windows take about a minute. The time grows faster than the number
-of samples: with samples of 1 minute, the 400 cells take about 3 minutes.
+of samples: with samples of 1 minute, the 400 cells take about 3 minutes. Rules add to the time: two
+that covered every window made such lots take four to six times as long.

@@ -7,6 +7,9 @@ examples="$(dirname "$0")/../examples"
 "$PROGRAM" "$examples/elm-street.json" > report
 diff "$examples/elm-street.txt" report
 
+"$PROGRAM" "$examples/elm-street-december.json" > december
+diff "$examples/elm-street-december.txt" december
+
 # A far longer search finds no more floor area.
 "$PROGRAM" --effort 20 - < "$examples/elm-street.json" > longer
 test "$(head -n 1 longer)" = "$(head -n 1 report)"
