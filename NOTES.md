@@ -1,7 +1,10 @@
 # Notes
 
 ## Open questions about the spec
-None.
+- What should happen when the least heights alone would take sun that a window is owed? The ticket
+  for `min_stories` doesn't say, and no design could keep both them and rules 1 and 2 below. For now
+  the site is refused with exit code 1. The message names `min_stories`, the first such window, and
+  the rule, unless its plain count is short.
 
 ## Rules that must always hold
 1. My window keeps at least its plain count of sunny samples, if it has one. Under each rule that
@@ -9,7 +12,8 @@ None.
    up for them.
 2. If my window is already below one of those counts, it loses none of the sun that counts toward it.
 3. Sun that an existing building already blocks never makes the new building smaller.
-4. Every cell gets a whole number of stories, standing on the ground, and no more than its limit.
+4. Every cell gets a whole number of stories, standing on the ground, no fewer than its least height
+   and no more than its limit.
 5. The sunshine that's printed is the sunshine that the printed heights leave. No ray is counted
    that passes through a building, or through the seam between two that touch.
 6. No floor is given up for nothing: one more story on any cell would break one of the rules above.
@@ -17,6 +21,8 @@ None.
    building could swallow, or that has no plain count and no rule.
 8. A site with no rules, or an empty list of them, gets the report that it got before there were
    rules, and as fast.
+9. A site with no `min_stories`, or with all zeros there, gets the report that it got before there
+   were least heights, and as fast.
 
 ## Other rules
 - The ground is level, and a window is one point. The sun is a point too, with no refraction, and its
@@ -39,4 +45,6 @@ None.
   the hours are shorter than one sample, or if it has a field that isn't known.
 - A site is refused if the sun is down at every sample, unless all its dates are in a polar night.
   Then no window has sun to lose, and the lot is built to its limits.
+- The least heights are part of the new building. Their shadow never counts as "before", and never
+  makes a window "already below".
 - The tables of costs leave out the windows and rules that cost nothing. Ties keep the file's order.
