@@ -29,7 +29,12 @@ pub fn house(x: Int, y: Int, height: Int) -> Block {
 }
 
 pub fn lot(columns: Size, max_stories: [Stories]) -> Lot {
-  Lot { cell_size: 10, story_height: 10, columns, max_stories }
+  min_stories = List.filled(max_stories.size, Stories(0))
+  Lot { cell_size: 10, story_height: 10, columns, min_stories, max_stories }
+}
+
+pub fn with_least_heights(site: Site, min_stories: [Stories]) -> Site {
+  Site { ..site, lot: Lot { ..site.lot, min_stories } }
 }
 
 // A row of three cells of up to 5 stories, with a window north of the middle one. One ray crosses
@@ -91,6 +96,7 @@ pub fn surrounded_site(seed: Int) -> Site {
     cell_size: 5 * rng.between(1, 3),
     story_height: rng.between(5, 15),
     columns,
+    min_stories: List.filled(rows * columns, Stories(0)),
     max_stories: List.filled_by(rows * columns, _ => rng.between(0, 3)),
   }
 

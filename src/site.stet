@@ -12,9 +12,29 @@ pub type Length = Int where 1 <= it <= max_length
 
 // The cells are numbered in reading order, from the top left. The plan's origin is the lot's bottom
 // left corner.
-pub data Lot { cell_size: Length, story_height: Length, columns: Size, max_stories: List<Stories> }
+pub data Lot {
+  cell_size: Length,
+  story_height: Length,
+  columns: Size,
+  min_stories: List<Stories>,
+  max_stories: List<Stories>,
+}
   where columns > 0 and max_stories.size % columns == 0,
-    is_in_range(cell_size, story_height, columns, max_stories)
+    is_in_range(cell_size, story_height, columns, max_stories),
+    is_no_taller(min_stories, max_stories)
+
+// Whether two sets of heights are for the same cells, and the first is nowhere above the second.
+pub fn is_no_taller(lower: [Stories], upper: [Stories]) -> Bool {
+  claim result
+    == (lower.size == upper.size and every cell in 0..lower.size { lower[cell] <= upper[cell] })
+
+  if lower.size != upper.size { return false }
+  for cell, count in lower {
+    if count > upper[cell] { return false }
+  }
+
+  true
+}
 
 // Whether a lot's width, depth and height are small enough for the geometry to be exact.
 pub fn is_in_range(
@@ -77,6 +97,12 @@ pub fn Lot.footprint(self, cell: Size) -> Footprint {
 pub spec fn is_within_limits(lot: Lot, stories: [Stories]) -> Bool {
   stories.size == lot.max_stories.size
     and every cell in 0..stories.size { stories[cell] <= lot.max_stories[cell] }
+}
+
+// Whether every cell is within its limit, and has at least its least height.
+pub spec fn fits_lot(lot: Lot, stories: [Stories]) -> Bool {
+  is_within_limits(lot, stories)
+    and every cell in 0..stories.size { stories[cell] >= lot.min_stories[cell] }
 }
 
 // The new building, as a block for each cell. A block stands on the ground, so nothing overhangs.

@@ -232,7 +232,8 @@ fn read_lot(entry: LotEntry) -> Lot {
     fail InvalidSite { reason: "the lot must be at most 1,000,000 wide, deep and high" }
   }
 
-  Lot { cell_size, story_height, columns, max_stories }
+  min_stories = List.filled(max_stories.size, Stories(0))
+  Lot { cell_size, story_height, columns, min_stories, max_stories }
 }
 
 // If a building that's to be torn down counted as existing, its shadow would excuse the new one's.

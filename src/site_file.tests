@@ -20,8 +20,14 @@ fn refusal(before: Str, after: Str) -> Text {
 
 test "a site is read in thousandths of its unit" {
   site = parse(valid)
-  expect site.lot
-    == Lot { cell_size: 5000, story_height: 3200, columns: 2, max_stories: [4, 0, 6, 7] }
+  expect site.lot == Lot {
+    cell_size: 5000,
+    story_height: 3200,
+    columns: 2,
+    min_stories: [0, 0, 0, 0],
+    max_stories: [4, 0, 6, 7],
+  }
+
   flats = Footprint { x: Span { low: 0, high: 10_000 }, y: Span { low: 20_000, high: 30_000 } }
   expect site.buildings == [Block { footprint: flats, height: 9000 }]
   expect site.windows == [

@@ -20,6 +20,7 @@ pub fn sunlit_site(seed: Int) -> Site {
     cell_size: rng.between(2, 4) * steps_per_unit,
     story_height: 3 * steps_per_unit,
     columns: if rng.below(2) == 0 { cells } else { 1 },
+    min_stories: List.filled(cells, Stories(0)),
     max_stories: List.filled(cells, rng.between(20, 30)),
   }
 

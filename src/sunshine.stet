@@ -2,7 +2,10 @@
 // of how designs are found, so a mistake in the search can't hide a dark window.
 import parallel
 import ./geometry { Block, Ray, passes_through }
-import ./site { Rule, SampleCount, Site, Stories, Window, is_counted, is_covered, is_within_limits }
+import ./site {
+  Rule, SampleCount, Site, Stories, Window, fits_lot, is_counted, is_covered, is_no_taller,
+  is_within_limits,
+}
 import ./sun { Sample }
 
 // The samples at which a window is sunny, without the new building and with it.
@@ -106,9 +109,10 @@ fn measure(site: Site, window: Window, new_building: [Block]) -> Sunshine {
 }
 
 pub fn verify(site: Site, stories: [Stories]) -> Verified? {
-  // A design is accepted exactly when it's within the limits and protects every window.
+  // A design is accepted exactly when it's between the least heights and the limits, and protects
+  // every window.
   claim (result is not none)
-    == (is_within_limits(site.lot, stories)
+    == (fits_lot(site.lot, stories)
       and every window in site.windows { is_protected(site, window, site.lot.blocks(stories)) })
 
   // The sunshine that's reported is what the design leaves.
@@ -138,10 +142,8 @@ pub fn verify(site: Site, stories: [Stories]) -> Verified? {
     }
   }
 
-  if stories.size != site.lot.max_stories.size { return none }
-  for cell, count in stories {
-    if count > site.lot.max_stories[cell] { return none }
-  }
+  if not is_no_taller(site.lot.min_stories, stories) { return none }
+  if not is_no_taller(stories, site.lot.max_stories) { return none }
 
   new_building = site.lot.blocks(stories)
   sunshine = parallel.map(site.windows, window => measure(site, window, new_building))

@@ -1,6 +1,7 @@
 import ./model
 import ./sample_sites {
   hours, house, lot, random_sites, sample, solstice, three_cells, three_cells_under, window,
+  with_least_heights,
 }
 import ./sun { Facing }
 
@@ -49,6 +50,16 @@ test "a rule doesn't protect a window that it doesn't cover" {
 test "a design has to fit the lot" {
   expect counts(three_cells(0), [5, 6, 5]) is none
   expect counts(three_cells(0), [5, 5]) is none
+}
+
+test "a design has to reach every least height" {
+  site = with_least_heights(three_cells(2), [3, 0, 2])
+  expect counts(site, [3, 0, 2]) == (3, 2)
+  expect counts(site, each([2, 0, 2], [3, 0, 1])) is none
+}
+
+test "the shadow of the least heights excuses no loss of sun" {
+  expect counts(with_least_heights(three_cells(3), [2, 0, 0]), [2, 4, 2]) is none
 }
 
 test "the sun has to be in front of a window's wall" {
