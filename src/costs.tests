@@ -1,6 +1,6 @@
 import ./model
 import ./requirement { list_groups }
-import ./sample_sites { random_sites, solstice, three_cells, three_cells_under }
+import ./sample_sites { random_sites, solstice, three_cells, three_cells_under, with_least_heights }
 import ./search { largest_design }
 import ./site { Rule, Site, Window }
 import ./site_file
@@ -35,6 +35,14 @@ test "nor is a rule blamed for a design that could have been larger" {
   site = three_cells_under(0, [Rule { name: "Any time", required: 1 }])
   expect with_costs(Problem(site), [:rule(0)], [1, 5, 5], 1)
     == Costed { stories: [5, 4, 5], costs: [Cost { if_waived: 1, alone: 1 }] }
+}
+
+test "the least heights stay in force in both costs, and the loss is counted from the limits" {
+  var site = three_cells_under(1, [Rule { name: "Any time", required: 2 }])
+  expect costed(site).costs == [Cost { if_waived: 4, alone: 4 }, Cost { if_waived: 3, alone: 4 }]
+
+  site = with_least_heights(site, [0, 5, 0])
+  expect costed(site).costs == [Cost { if_waived: 7, alone: 7 }, Cost { if_waived: 4, alone: 7 }]
 }
 
 test "a window alone costs what it does on a site that has no other" {
@@ -102,10 +110,10 @@ fn exact_costs(site: Site) -> List<Cost> {
   })
 }
 
-test "a design that's adopted in place of an empty lot keeps the rules, and is full" (seed: Int) {
+test "a design that's adopted in place of the lowest keeps the rules, and is full" (seed: Int) {
   site = each(random_sites(seed))
   if model.keeps_the_rules(site, site.lot.max_stories) { return }  // No window is waived.
 
-  empty = List.filled(site.lot.max_stories.size, Stories(0))
-  expect model.is_full_design(site, with_costs(Problem(site), groups_of(site), empty, 1).stories)
+  lowest = site.lot.min_stories
+  expect model.is_full_design(site, with_costs(Problem(site), groups_of(site), lowest, 1).stories)
 }

@@ -12,8 +12,9 @@ import ./sunshine { is_sunny, spare_samples, sun_before, sunny_samples }
 // While a ray is open, this cell can have at most this many stories.
 pub data Cap { cell: Size, stories: Stories }
 
-// The caps of each ray that counts toward a requirement and that the new building could take, and
-// how many of those rays are needed. A ray that counts toward several is in each one's list.
+// The caps of each ray that counts toward a requirement and that the new building could either take
+// or leave, and how many of those rays are needed. A ray that counts toward several is in each
+// one's list.
 pub data Exposure { rays: List<List<Cap>>, needed: Size }
 
 // A ray's caps are in the cells' order, and each is below its cell's limit.
@@ -100,7 +101,18 @@ fn trace_quota(lot: Lot, footprints: [Footprint], quota: Quota) -> Exposure {
   proof spare_rays_decide(at_risk, lot, quota)
   at_risk.retain(caps => not caps.is_empty())
   needed = at_risk.size - spare_samples(quota.required, quota.sunny.size)
-  if needed > 0 { Exposure { rays: at_risk, needed } } else { Exposure { rays: [], needed: 0 } }
+  if needed <= 0 { return Exposure { rays: [], needed: 0 } }
+
+  // A ray that the least heights stop can't be kept open, so the others have to make up the count.
+  // That leaves no cap below a least height, and so no search goes below one.
+  at_risk.retain(caps => clears_caps(lot.min_stories, caps))
+  Exposure { rays: at_risk, needed }
+}
+
+pub fn clears_caps(stories: [Stories], caps: [Cap]) -> Bool {
+  claim result == fits_under(stories, caps)
+
+  caps.all(cap => stories[cap.cell] <= cap.stories)
 }
 
 fn caps_of(ray: Ray, lot: Lot, footprints: [Footprint]) -> List<Cap> {

@@ -1,7 +1,7 @@
 // A slow model of the spec for the sites that `random_sites` makes. It walks along each ray, tries
 // every design, and calls none of the program's functions.
 import ./geometry { Direction, Footprint, Point, Span }
-import ./sample_sites { ruled_site, surrounded_site }
+import ./sample_sites { podium_site, ruled_site, surrounded_site }
 import ./site { Lot, Rule, Site, Stories, Window }
 import ./sun { Sample }
 
@@ -26,17 +26,27 @@ pub fn neighbors(site: Site) -> List<Neighbor> {
 
 // The most stories that any design has which keeps the rules.
 pub fn largest_total(site: Site) -> Int {
+  totals = allowed_designs(site).map(design => design.sum())
+  totals.max() else panic("the least heights leave enough sun")
+}
+
+pub fn allowed_designs(site: Site) -> List<List<Stories>> {
   judges = neighbors(site)
-  allowed = every_design(site).filter(design => judges.all(neighbor => neighbor.accepts(design)))
-  allowed.map(design => design.sum()).max() else panic("an empty lot is always allowed")
+  every_design(site).filter(design => {
+    is_buildable(site.lot, design) and judges.all(neighbor => neighbor.accepts(design))
+  })
 }
 
 pub fn keeps_the_rules(site: Site, design: [Stories]) -> Bool {
-  for cell, limit in site.lot.max_stories {
-    if design[cell] > limit { return false }
+  is_buildable(site.lot, design) and neighbors(site).all(neighbor => neighbor.accepts(design))
+}
+
+fn is_buildable(lot: Lot, design: [Stories]) -> Bool {
+  for cell, limit in lot.max_stories {
+    if design[cell] > limit or design[cell] < lot.min_stories[cell] { return false }
   }
 
-  neighbors(site).all(neighbor => neighbor.accepts(design))
+  true
 }
 
 // Whether a design keeps the rules, and one more story on any cell would break them.
@@ -197,4 +207,15 @@ test "the drawn rules often cost floor, and find a window already below" {
   }
 
   expect costly >= 30 and already_below >= 20
+}
+
+test "the drawn least heights often cost floor" {
+  var costly = 0
+  for seed in 0..100 {
+    site = podium_site(seed)
+    free = Site { ..site, lot: Lot { ..site.lot, min_stories: site.lot.min_stories.map(_ => 0) } }
+    if largest_total(site) < largest_total(free) { costly += 1 }
+  }
+
+  expect costly >= 30
 }

@@ -1,7 +1,7 @@
 // Turns a site into the choice that has to be made: which rays to keep open.
 part proofs/problem
 
-import ./exposure { Cap, Exposure, are_well_formed, fits_under, trace_site }
+import ./exposure { Cap, Exposure, are_well_formed, clears_caps, fits_under, trace_site }
 import ./requirement { Requirement, are_all_of, list_requirements }
 import ./site { Site, Stories, is_within_limits }
 
@@ -86,7 +86,7 @@ fn Problem.exposure(self, owner: Size) -> Exposure {
 pub fn Corridor.clears(self, stories: [Stories]) -> Bool {
   claim result == fits_under(stories, @caps)
 
-  @caps.all(cap => stories[cap.cell] <= cap.stories)
+  clears_caps(stories, @caps)
 }
 
 fn gather(max_stories: [Stories], requirements: [Requirement], exposures: [Exposure]) -> Problem {

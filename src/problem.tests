@@ -1,4 +1,6 @@
-import ./sample_sites { hours, house, lot, sample, solstice, three_cells, three_cells_under }
+import ./sample_sites {
+  hours, house, lot, sample, solstice, three_cells, three_cells_under, with_least_heights,
+}
 import ./site { Rule }
 
 fn over(cell: Size, stories: Stories) -> Corridor {
@@ -26,6 +28,12 @@ test "a ray that clears the tallest building counts toward the requirement for f
   low = Site { ..three_cells(2), lot: lot(3, [4, 4, 4]) }
   expect Problem(low).corridors == [over(0, 1), over(2, 2)]
   expect Problem(low).demands[0].needed == 1
+}
+
+test "a ray that the least heights stop isn't offered, and the others make up the count" {
+  problem = Problem(with_least_heights(three_cells(2), [1, 5, 2]))
+  expect problem.corridors == [over(0, 1), over(2, 2)]
+  expect problem.demands == [Demand { first: 0, end: 2, needed: 2 }]
 }
 
 test "each rule that covers a window adds a demand, which has just that rule's rays" {

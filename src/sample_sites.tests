@@ -2,7 +2,8 @@
 import random { Rng }
 import time { Date, TimeOfDay }
 import ./geometry { Block, Direction, Footprint, Point, Span }
-import ./site { Lot, Rule, SampleCount, Site, Stories, Window }
+import ./model
+import ./site { Lot, Rule, SampleCount, Site, Stories, Window, is_no_taller }
 import ./sun { Facing, Hours, Sample }
 
 pub const equinox = Date { year: 2027, month: 3, day: 20 }
@@ -64,7 +65,7 @@ pub fn three_cells_under(required: SampleCount, rules: [Rule]) -> Site {
 // A site of each kind. On the plan, positions are multiples of 5 and directions are at most 5, so
 // that rays often run along seams and graze edges.
 pub fn random_sites(seed: Int) -> List<Site> {
-  [open_site(seed), surrounded_site(seed), ruled_site(seed)]
+  [open_site(seed), surrounded_site(seed), ruled_site(seed), podium_site(seed)]
 }
 
 // A lot of 3 by 2 cells, with windows to its north.
@@ -157,6 +158,24 @@ pub fn ruled_site(seed: Int) -> Site {
   })
 
   site
+}
+
+// A site of one of the other kinds, with least heights that leave every window its sun. Few such
+// heights rule out every largest design, so it looks at several sites for some that do.
+pub fn podium_site(seed: Int) -> Site {
+  var rng = random.stream(seed, 2)
+  loop {
+    drawn = rng.below(1_000_000)
+    site = [open_site(drawn), surrounded_site(drawn), ruled_site(drawn)][rng.below(3)]
+    allowed = model.allowed_designs(site)
+    total = allowed.map(design => design.sum()).max()
+    largest = allowed.filter(design => design.sum() == total)
+    costly = allowed.filter(least => not largest.any(design => is_no_taller(least, design)))
+    if rng.choice(costly) is some(least) { return with_least_heights(site, least) }
+    if rng.below(10) == 0 {
+      return with_least_heights(site, allowed[rng.below(allowed.size)])
+    }
+  }
 }
 
 // It may be before, within or after a side of the lot that has this length.

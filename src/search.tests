@@ -1,10 +1,10 @@
 import ./model
 import ./sample_sites {
-  lot, random_sites, sample, solstice, three_cells, three_cells_under, window,
+  lot, random_sites, sample, solstice, three_cells, three_cells_under, window, with_least_heights,
 }
 import ./site { Rule, Site }
 import ./site_file
-import ./sunlit_sites { ruled_sunlit_site, sunlit_site }
+import ./sunlit_sites { podium_sunlit_site, ruled_sunlit_site, sunlit_site }
 import ./sunshine { verify }
 
 fn design(site: Site) -> List<Stories> { largest_design(Problem(site), 1) }
@@ -20,6 +20,13 @@ test "the ray that a rule keeps open serves the plain count too" {
   winter = Rule { name: "Winter", required: 1, dates: [solstice] }
   expect design(three_cells_under(1, [winter])) == [5, 5, 2]
   expect design(three_cells_under(2, [winter])) == [5, 4, 2]
+}
+
+test "a least height moves the gap to another cell, and one that a ray clears changes nothing" {
+  expect design(with_least_heights(three_cells(1), [0, 5, 0])) == [5, 5, 2]
+  expect design(with_least_heights(three_cells(1), [0, 5, 3])) == [1, 5, 5]
+  expect design(with_least_heights(three_cells(1), [5, 4, 5])) == [5, 4, 5]
+  expect design(with_least_heights(three_cells(3), [1, 4, 2])) == [1, 4, 2]
 }
 
 test "a design keeps the rules, and one more story anywhere would break them" (seed: Int) {
@@ -92,6 +99,18 @@ test "nor is any larger under a real sun with rules" (seed: Int) {
   set_time_limit(120s)
   problem = Problem(ruled_sunlit_site(seed))
   expect largest_design(problem, 1).sum() == sunlit_sites.largest_total(problem)
+}
+
+// The seeds are fixed, since the search can miss. The best design is found from the caps of the
+// same site with no least heights, so a ray that was wrongly dropped would show.
+test "nor is any larger under a real sun with least heights" {
+  set_time_limit(120s)
+  seed = each(0..40)
+  site = podium_sunlit_site(seed)
+  stories = design(site)
+  expect verify(site, stories) is not none
+  expect stories.sum()
+    == sunlit_sites.largest_total_from(Problem(ruled_sunlit_site(seed)), site.lot.min_stories)
 }
 
 test "where the default misses a story under rules, more effort finds it" {

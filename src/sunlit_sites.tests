@@ -5,10 +5,10 @@ import random { Rng }
 import time { Date }
 import ./geometry { Point, steps_per_unit }
 import ./problem { Problem }
-import ./sample_sites { hours }
+import ./sample_sites { hours, with_least_heights }
 import ./site { Lot, Rule, Site, Stories, Window }
 import ./sun { Facing, Sample, Sky }
-import ./sunshine { sunny_samples }
+import ./sunshine { sunny_samples, verify }
 
 const midsummer = Date { year: 2027, month: 6, day: 21 }
 
@@ -64,6 +64,15 @@ pub fn ruled_sunlit_site(seed: Int) -> Site {
   site
 }
 
+// The same again, with least heights that are halved here and there until they leave enough sun.
+pub fn podium_sunlit_site(seed: Int) -> Site {
+  var rng = random.stream(seed, 2)
+  site = ruled_sunlit_site(seed)
+  var least: List<Stories> = site.lot.max_stories.map(limit => rng.between(0, limit))
+  while verify(site, least) is none { least[rng.below(least.size)] /= 2 }
+  with_least_heights(site, least)
+}
+
 // It needs up to half of the rays that the lot could take, so it has a choice of gaps.
 fn window_facing(edit rng: Rng, lot: Lot, samples: [Sample]) -> Window {
   along = rng.between(0, lot.max_stories.size * lot.cell_size)
@@ -79,22 +88,27 @@ fn window_facing(edit rng: Rng, lot: Lot, samples: [Sample]) -> Window {
 
 // The most stories of any design that meets every demand.
 pub fn largest_total(problem: Problem) -> Int {
-  var stories = List.filled(problem.max_stories.size, Stories(0))
-  largest_above(problem, edit stories, 0, 0)
+  largest_total_from(problem, List.filled(problem.max_stories.size, Stories(0)))
 }
 
-// Tries each height for this cell and the empty ones after it, unless that can't beat `known`.
+// The same, of the designs that are nowhere lower than this one.
+pub fn largest_total_from(problem: Problem, take lowest: List<Stories>) -> Int {
+  largest_above(problem, edit lowest, 0, 0)
+}
+
+// Tries each height for this cell and the ones after it, unless that can't beat `known`.
 fn largest_above(problem: Problem, edit stories: List<Stories>, cell: Size, known: Int) -> Int {
   if cell == stories.size { return stories.sum() }
 
   var best = known
-  for height in reverse 0..=problem.max_stories[cell] {
+  least = stories[cell]
+  for height in reverse least..=problem.max_stories[cell] {
     stories[cell] = height
-    if stories.sum() + problem.max_stories[cell + 1..].sum() <= best { break }
+    if stories[..cell + 1].sum() + problem.max_stories[cell + 1..].sum() <= best { break }
     if is_allowed(problem, stories) { best = largest_above(problem, edit stories, cell + 1, best) }
   }
 
-  stories[cell] = 0
+  stories[cell] = least
   best
 }
 

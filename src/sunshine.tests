@@ -83,7 +83,7 @@ test "any design is judged and measured as the model has it" (seed: Int, pick: u
   design = designs[Int(pick) % designs.size]
   neighbors = model.neighbors(site)
   verified = verify(site, design)
-  expect (verified is not none) == neighbors.all(neighbor => neighbor.accepts(design))
+  expect (verified is not none) == model.keeps_the_rules(site, design)
   if verified is some(accepted) {
     expect accepted.sunshine == neighbors.map(neighbor => Sunshine {
       before: neighbor.before(),

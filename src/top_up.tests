@@ -9,7 +9,9 @@ test "topping up spends the sun that windows can spare" {
 test "topping up lowers no cell, and darkens no window that had enough" (seed: Int, pick: u16) {
   site = each(random_sites(seed))
   designs = model.every_design(site)
-  start = designs[Int(pick) % designs.size]
+  picked = designs[Int(pick) % designs.size]
+  start: List<Stories> =
+    List.filled_by(picked.size, cell => max(picked[cell], site.lot.min_stories[cell]))
   topped = topped_up(Problem(site), start)
   for cell, stories in start { expect topped[cell] >= stories }
   for neighbor in model.neighbors(site) {
