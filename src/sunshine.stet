@@ -14,6 +14,10 @@ pub data Sunshine { before: List<Sample>, after: List<Sample> }
 // A design that keeps the rules, with the sunshine at each window. Only `verify` can make one.
 pub type Verified { pub readonly stories: List<Stories>, pub readonly sunshine: List<Sunshine> }
 
+// A count that a design doesn't keep: a window's part in a rule, or else its plain count. It names
+// both, and gives the sunny samples that the window is owed and those that it's left.
+pub data Shortfall { window: Text, rule: Text?, owed: Size, left: Size }
+
 pub spec fn is_sunny(window: Window, sample: Sample, blocks: [Block]) -> Bool {
   opaque
   sun = sample.toward
@@ -88,15 +92,19 @@ fn loses_too_many(required: SampleCount, before: Size, after: Size) -> Bool {
   before - after > spare_samples(required, before)
 }
 
-fn Sunshine.falls_short(self, window: Window, rules: [Rule]) -> Bool {
+fn Sunshine.shortfall(self, window: Window, rules: [Rule]) -> Shortfall? {
   if window.required is some(required) and loses_too_many(required, @before.size, @after.size) {
-    return true
+    owed = min(required, @before.size)
+    return Shortfall { window: window.name, rule: none, owed, left: @after.size }
   }
 
-  rules.any(rule => {
+  broken = try rules.first_where(rule => {
     rule.covers(window)
       and loses_too_many(rule.required, rule.count_in(@before), rule.count_in(@after))
   })
+
+  owed = min(broken.required, broken.count_in(@before))
+  Shortfall { window: window.name, rule: broken.name, owed, left: broken.count_in(@after) }
 }
 
 fn measure(site: Site, window: Window, new_building: [Block]) -> Sunshine {
@@ -106,6 +114,22 @@ fn measure(site: Site, window: Window, new_building: [Block]) -> Sunshine {
   before = sunny_samples(window, site.samples, site.buildings)
   after = sunny_samples(window, before, new_building)
   Sunshine { before, after }
+}
+
+// The first count that these heights don't keep, in the order of the windows and then of the rules.
+pub fn first_shortfall(site: Site, stories: [Stories]) -> Shortfall? {
+  proved require is_within_limits(site.lot, stories)
+  claim (result is none)
+    == every window in site.windows { is_protected(site, window, site.lot.blocks(stories)) }
+
+  new_building = site.lot.blocks(stories)
+  for window in site.windows {
+    if measure(site, window, new_building).shortfall(window, site.rules) is some(found) {
+      return found
+    }
+  }
+
+  none
 }
 
 pub fn verify(site: Site, stories: [Stories]) -> Verified? {
@@ -148,7 +172,7 @@ pub fn verify(site: Site, stories: [Stories]) -> Verified? {
   new_building = site.lot.blocks(stories)
   sunshine = parallel.map(site.windows, window => measure(site, window, new_building))
   for index, window in site.windows {
-    if sunshine[index].falls_short(window, site.rules) { return none }
+    if sunshine[index].shortfall(window, site.rules) is not none { return none }
   }
 
   Verified { stories, sunshine }

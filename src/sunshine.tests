@@ -62,6 +62,23 @@ test "the shadow of the least heights excuses no loss of sun" {
   expect counts(with_least_heights(three_cells(3), [2, 0, 0]), [2, 4, 2]) is none
 }
 
+test "a shortfall names the plain count before a rule, and owes no more than there is" {
+  rules = [
+    Rule { name: "Morning", required: 1, hours: hours(9, 13) },
+    Rule { name: "Winter", required: 5, dates: [solstice] },
+  ]
+
+  site = three_cells_under(2, rules)
+  name = site.windows[0].name
+  expect first_shortfall(site, [5, 4, 2]) is none
+  expect first_shortfall(site, [5, 5, 5])
+    == Shortfall { window: name, rule: none, owed: 2, left: 0 }
+  expect first_shortfall(site, [1, 4, 3])
+    == Shortfall { window: name, rule: "Winter", owed: 1, left: 0 }
+  expect first_shortfall(three_cells(9), [1, 4, 3])
+    == Shortfall { window: name, rule: none, owed: 3, left: 2 }
+}
+
 test "the sun has to be in front of a window's wall" {
   east = Window { ..window(15, 30, 0, 0), facing: Facing(90.0) }
   expect sunny_samples(east, three_cells(0).samples, []) == [sample(1, -2, 2)]
@@ -82,6 +99,9 @@ test "any design is judged and measured as the model has it" (seed: Int, pick: u
   designs = model.every_design(site)
   design = designs[Int(pick) % designs.size]
   neighbors = model.neighbors(site)
+  darkened = neighbors.find_where(neighbor => not neighbor.accepts(design))
+  expect first_shortfall(site, design)?.window == darkened.map(index => site.windows[index].name)
+
   verified = verify(site, design)
   expect (verified is not none) == model.keeps_the_rules(site, design)
   if verified is some(accepted) {
