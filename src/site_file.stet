@@ -11,6 +11,7 @@ import ./site {
   is_within_limits,
 }
 import ./sun { Bearing, Facing, Hours, Latitude, Sample, SampleMinutes, Sky }
+import ./sunshine { first_shortfall, is_feasible }
 
 pub data InvalidSite { reason: Text }
 
@@ -21,6 +22,9 @@ type Interval = (Offset, Offset) where it.0 < it.1, "must have the lower number 
 type Name = Text where not it.is_blank(), "can't be blank"
 type Dates = List<Date> where not it.is_empty(), "must have at least one date"
 type Grid = List<List<Stories>> where is_rectangle(it), "must be rows of cells, all of one length"
+
+// It has no upper bound here, so that the refusal of one that's too high can name its cell.
+type LeastHeight = Int where it >= 0, "can't be negative"
 
 data SiteFile {
   unit: Unit = :m,
@@ -38,7 +42,13 @@ data SiteFile {
 
 SiteFile is Json
 
-data LotEntry { cell_size: Extent, story_height: Extent, max_stories: Grid }
+data LotEntry {
+  cell_size: Extent,
+  story_height: Extent,
+  max_stories: Grid,
+  min_stories: List<List<LeastHeight>>? = none,
+}
+
 data BuildingEntry { name: Name, x: Interval, y: Interval, height: Extent }
 
 data WindowEntry {
@@ -64,6 +74,15 @@ spec fn leaves_room(building: Block, lot: Lot) -> Bool {
   every cell, limit in lot.max_stories {
     limit == 0 or not building.footprint.overlaps(lot.footprint(cell))
   }
+}
+
+// Whether each cell's least height is the one in its row and column of this grid.
+spec fn are_least_heights_of(rows: [List<LeastHeight>], lot: Lot) -> Bool {
+  rows.size == lot.rows()
+    and (every row in rows { row.size == lot.columns })
+    and every cell, count in lot.min_stories {
+      count == rows[cell / lot.columns][cell % lot.columns]
+    }
 }
 
 spec fn faces_out(window: Window, buildings: [Block]) -> Bool {
@@ -122,6 +141,9 @@ pub fn parse(source: [u8]) -> Site {
     }
   }
 
+  // Some building has both its least heights and every window's sun.
+  claim if succeeds { is_feasible(result) }
+
   file = json.decode_strict<SiteFile>(source) catch e { fail InvalidSite { reason: "{e}" } }
   if first_repeat(file.dates) is some(date) {
     fail InvalidSite { reason: "the date {date} is listed twice" }
@@ -159,7 +181,7 @@ pub fn parse(source: [u8]) -> Site {
   lot = read_lot(file.lot)
   buildings = file.buildings.map(entry => read_building(entry, lot))
   windows = file.windows.map(entry => read_window(entry, file, buildings, lot, rules))
-  Site {
+  site = Site {
     unit: file.unit,
     lot,
     buildings,
@@ -169,6 +191,24 @@ pub fn parse(source: [u8]) -> Site {
     sample_minutes: sky.sample_minutes,
     samples,
   }
+
+  check_least_heights(site)
+  site
+}
+
+// A taller building only takes more sun, so if the least heights darken a window, every design
+// does.
+fn check_least_heights(site: Site) {
+  claim succeeds == is_feasible(site)
+
+  // An empty lot darkens nobody, so there's no need to trace it.
+  if site.lot.min_stories.all(count => count == 0) { return }
+
+  short = first_shortfall(site, site.lot.min_stories) else return
+  under_rule = if short.rule is some(name) { " under the rule \"{name}\"" } else { "" }
+  owed = short.owed.with_noun("sunny sample", "sunny samples")
+  loss = "leave the window \"{short.window}\" {short.left} of the {owed} that it must keep"
+  fail InvalidSite { reason: "\"min_stories\" alone would {loss}{under_rule}" }
 }
 
 fn read_rule(entry: RuleEntry, sky: Sky, samples: [Sample], window_names: [Text]) -> Rule {
@@ -224,6 +264,15 @@ fn read_lot(entry: LotEntry) -> Lot {
       }
   }
 
+  // So does each least height, and they're all 0 if she wrote none.
+  claim if succeeds {
+    if entry.min_stories is some(rows) {
+      are_least_heights_of(rows, result)
+    } else {
+      every count in result.min_stories { count == 0 }
+    }
+  }
+
   cell_size = steps(entry.cell_size)
   story_height = steps(entry.story_height)
   columns = entry.max_stories[0].size
@@ -233,7 +282,30 @@ fn read_lot(entry: LotEntry) -> Lot {
   }
 
   min_stories = List.filled(max_stories.size, Stories(0))
-  Lot { cell_size, story_height, columns, min_stories, max_stories }
+  lot = Lot { cell_size, story_height, columns, min_stories, max_stories }
+  rows = entry.min_stories else return lot
+  Lot { ..lot, min_stories: read_least_heights(rows, lot) }
+}
+
+fn read_least_heights(rows: [List<LeastHeight>], lot: Lot) -> List<Stories> {
+  if rows.size != lot.rows() or rows.any(row => row.size != lot.columns) {
+    fail InvalidSite {
+      reason: `"min_stories" must have the same rows and columns as "max_stories"`,
+    }
+  }
+
+  List.filled_by(lot.max_stories.size, cell => {
+    least = rows[cell / lot.columns][cell % lot.columns]
+    limit = lot.max_stories[cell]
+    if least > limit {
+      place = cell_name(lot, cell)
+      fail InvalidSite {
+        reason: "\"min_stories\" is {least} at {place}, above its limit of {limit}",
+      }
+    }
+
+    Stories(least)
+  })
 }
 
 // If a building that's to be torn down counted as existing, its shadow would excuse the new one's.

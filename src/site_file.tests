@@ -76,6 +76,50 @@ test "the lot has to be a rectangle whose lengths are in range" {
   expect refusal(`[6, 7]`, `[6, 312501]`) == too_large
 }
 
+fn with_min_stories(grid: Str) -> Text {
+  valid.replace(`"max_stories"`, "\"min_stories\": {grid}, \"max_stories\"")
+}
+
+fn least_refusal(grid: Str) -> Text { refusal(valid, with_min_stories(grid)) }
+
+test "least heights are read in reading order, and may equal the limits" {
+  expect parse(with_min_stories("[[1, 0], [2, 3]]")).lot.min_stories == [1, 0, 2, 3]
+  expect parse(with_min_stories("[[0, 0], [0, 0]]")) == parse(valid)
+
+  undemanding = with_min_stories("[[4, 0], [6, 7]]").replace(`: 8,`, `: 0,`)
+  expect parse(undemanding).lot.min_stories == [4, 0, 6, 7]
+}
+
+test "the least heights need the rows and columns of the limits" {
+  grid = each(
+    "[]",
+    "[[], []]",
+    "[[0, 0]]",
+    "[[0, 0, 0, 0]]",
+    "[[0], [0, 0, 0]]",
+    "[[0, 0], [0]]",
+    "[[0, 0], [0, 0], []]",
+  )
+
+  expect least_refusal(grid) == `"min_stories" must have the same rows and columns as "max_stories"`
+}
+
+test "a least height has to be a whole number, and not negative" {
+  expect least_refusal("[[0, 0], [-1, 0]]") == `"lot.min_stories[1][0]": can't be negative`
+  entry = each("1.5", "-0.5", `"2"`, "null", "true", "[1]", "99999999999999999999")
+  expect least_refusal("[[0, 0], [{entry}, 0]]").starts_with(`"lot.min_stories[1][0]": `)
+  expect least_refusal(each("3", "[1, 2]")).starts_with(`"lot.min_stories`)
+}
+
+test "the first least height that's above its limit is refused by its row and column" {
+  expect least_refusal("[[4, 1], [7, 0]]")
+    == `"min_stories" is 1 at row 1, column 2 of the lot, above its limit of 0`
+  expect least_refusal("[[4, 0], [7, 8]]")
+    == `"min_stories" is 7 at row 2, column 1 of the lot, above its limit of 6`
+  expect least_refusal("[[0, 0], [0, 9000000000]]")
+    == `"min_stories" is 9000000000 at row 2, column 2 of the lot, above its limit of 7`
+}
+
 test "a misspelled name isn't skipped" {
   expect refusal(`"facing"`, `"faces"`)
     == `"windows[0]": line 5: the name at column 54 isn't allowed here`
@@ -367,7 +411,7 @@ test "a rule is refused exactly when the sun rises on its dates and it counts no
 }
 
 test "a damaged file is read or refused, with no panic" (position: u16, new_byte: u8?) {
-  var source = copy each(valid, with_rules(two_rules)).bytes
+  var source = copy each(valid, with_rules(two_rules), with_min_stories("[[1, 0], [2, 3]]")).bytes
   index = Int(position) % source.size
   if new_byte is some(byte) { source[index] = byte } else { source.truncate(index) }
   _ = parse(source) catch e { expect not e.reason.is_empty() }

@@ -58,6 +58,13 @@ pub spec fn is_protected(site: Site, window: Window, new_building: [Block]) -> B
   }
 }
 
+// Whether the least heights leave every window the sun that it's owed.
+pub spec fn is_feasible(site: Site) -> Bool {
+  every window in site.windows {
+    is_protected(site, window, site.lot.blocks(site.lot.min_stories))
+  }
+}
+
 // Whether this is each window's sunshine, in order, without these heights and with them.
 pub spec fn is_measured(site: Site, stories: [Stories], sunshine: [Sunshine]) -> Bool {
   is_within_limits(site.lot, stories)
