@@ -1,6 +1,6 @@
 #!/usr/bin/env python3
 """Retraces the reports for small sites at any latitude and bearing, with windows in every wall.
-Each site is run without rules, and then with some."""
+Each site is run without rules, then with some, and then with least heights too."""
 import random
 import sys
 
@@ -87,19 +87,42 @@ def with_rules(rng, site):
     return ruled
 
 
+def with_least_heights(site, min_stories):
+    return {**site, "lot": {**site["lot"], "min_stories": min_stories}}
+
+
+def check_least_heights(rng, site):
+    """Starts from the limits, and lowers them until they leave enough sun. The last grid that
+    doesn't is a story away from one that does. Returns whether there was such a grid."""
+    least = [list(row) for row in site["lot"]["max_stories"]]
+    too_high = None
+    while not retrace.is_feasible(with_least_heights(site, least)):
+        too_high = [list(row) for row in least]
+        row = rng.choice([row for row in least if any(row)])
+        row[rng.choice([column for column, count in enumerate(row) if count])] -= 1
+
+    retrace.check(with_least_heights(site, least))
+    if too_high:
+        retrace.check_refused(with_least_heights(site, too_high))
+    return too_high is not None
+
+
 def clock(minute):
     return f"{minute // 60:02}:{minute % 60:02}"
 
 
-restricted = cut_by_rules = 0
+restricted = cut_by_rules = refused = 0
 for seed in range(SITES):
     print("seed", seed)
     rng = random.Random(seed)
     site = make_site(rng)
     stories = retrace.check(site)
     restricted += stories < sum(map(sum, site["lot"]["max_stories"]))
-    cut_by_rules += retrace.check(with_rules(rng, site)) < stories
+    ruled = with_rules(rng, site)
+    cut_by_rules += retrace.check(ruled) < stories
+    refused += check_least_heights(rng, ruled)
 
 # A site that's built to its limits shows little.
 assert restricted >= SITES // 2, restricted
 assert cut_by_rules >= SITES // 4, cut_by_rules
+assert refused >= SITES // 2, refused

@@ -1,5 +1,6 @@
 #!/usr/bin/env python3
-"""Retraces the report for a lot of 400 cells among 96 windows, without rules and with two."""
+"""Retraces the report for a lot of 400 cells among 96 windows: without rules, with two, and with
+least heights."""
 import random
 import sys
 
@@ -53,3 +54,10 @@ stories = retrace.check({**site, "rules": rules})
 
 # This is the most that a search eight times as long has found.
 assert stories >= 3487, stories
+
+# A podium of one story, with a street wall of four along the south side.
+min_stories = [[1] * CELLS] * (CELLS - 1) + [[4] * CELLS]
+stories = retrace.check({**site, "lot": {**site["lot"], "min_stories": min_stories}})
+
+# This too is the most that a search eight times as long has found.
+assert stories >= 4166, stories

@@ -62,10 +62,35 @@ def blocks_of(lot, heights):
             }
 
 
+def covers(rule, window):
+    return window["name"] in rule.get("windows", [window["name"]])
+
+
 def counts_for(rule, sun):
     hours = rule.get("hours", ALL_DAY)
     is_in_hours = minute_of(hours["from"]) <= sun["minute"] < minute_of(hours["to"])
     return is_in_hours and sun["date"] in rule.get("dates", DECLINATIONS)
+
+
+def is_feasible(site):
+    """Whether the least heights leave every window the sun that it's owed."""
+    lowest = list(blocks_of(site["lot"], site["lot"]["min_stories"]))
+    for window in site["windows"]:
+        before = sunny(window, sun_directions(site), site["buildings"])
+        after = sunny(window, before, lowest)
+        plain_count = window.get("required_samples", site.get("required_samples", 0))
+        for rule in [{"required_samples": plain_count}, *site.get("rules", [])]:
+            had, left = (sum(counts_for(rule, sun) for sun in suns) for suns in (before, after))
+            if covers(rule, window) and left < min(had, rule["required_samples"]):
+                return False
+    return True
+
+
+def check_refused(site):
+    command = [os.environ["PROGRAM"], "-"]
+    run = subprocess.run(command, input=json.dumps(site), capture_output=True, text=True)
+    assert (run.returncode, run.stdout, run.stderr.count("\n")) == (1, "", 1), run
+    assert run.stderr.startswith('sunlot: "min_stories" alone would leave the window'), run
 
 
 def check(site):
@@ -78,6 +103,8 @@ def check(site):
     stories = sum(map(sum, heights))
     assert list(map(len, heights)) == list(map(len, lot["max_stories"])), grid
     assert f"found: {stories * lot['cell_size']**2:,} {site.get('unit', 'm')}" in area[0], area
+    for line, least in zip(heights, lot.get("min_stories", [])):
+        assert all(count >= lowest for count, lowest in zip(line, least)), grid
     assert len(rest) == (3 if rules else 1), rest
 
     new_building = list(blocks_of(lot, heights))
@@ -93,7 +120,7 @@ def check(site):
         expected.append(([window["name"]], window, required, before, after))
     for rule in rules:
         for window, *suns in traced:
-            if window["name"] in rule.get("windows", [window["name"]]):
+            if covers(rule, window):
                 counted = ([sun for sun in each if counts_for(rule, sun)] for each in suns)
                 names = [rule["name"], window["name"]]
                 expected.append((names, window, rule["required_samples"], *counted))
