@@ -5,7 +5,9 @@ part proofs/exposure
 import parallel
 import ./geometry { Block, Footprint, Ray, clearance_is_exact, passes_through }
 import ./requirement { Requirement }
-import ./site { Lot, Rule, SampleCount, Site, Stories, Window, is_counted, is_within_limits }
+import ./site {
+  Lot, Rule, SampleCount, Site, Stories, Window, fits_lot, is_counted, is_within_limits,
+}
 import ./sun { Sample }
 import ./sunshine { is_sunny, spare_samples, sun_before, sunny_samples }
 
@@ -41,12 +43,18 @@ pub spec fn Exposure.is_met(self, stories: [Stories]) -> Bool {
   @rays.count(caps => fits_under(stories, caps)) >= @needed
 }
 
+// Whether none of its caps would hold a cell below these heights.
+pub spec fn Exposure.leaves_room_for(self, stories: [Stories]) -> Bool {
+  every caps in @rays { fits_under(stories, caps) }
+}
+
 pub fn trace_site(site: Site, requirements: [Requirement]) -> List<Exposure> {
   proved require every requirement in requirements { requirement.applies(site.windows, site.rules) }
   claim result.size == requirements.size
   claim every exposure in result { exposure.is_well_formed(site.lot.max_stories) }
+  claim every exposure in result { exposure.leaves_room_for(site.lot.min_stories) }
   claim every stories: List<Stories> {
-    if is_within_limits(site.lot, stories) {
+    if fits_lot(site.lot, stories) {
       every index, requirement in requirements {
         result[index].is_met(stories) == requirement.is_kept(site, site.lot.blocks(stories))
       }
@@ -86,6 +94,7 @@ fn trace_quotas(lot: Lot, quotas: [Quota]) -> List<Exposure> {
   proved require every quota in quotas { quota.faces_its_sun() }
   claim result.size == quotas.size
   claim every exposure in result { exposure.is_well_formed(lot.max_stories) }
+  claim every exposure in result { exposure.leaves_room_for(lot.min_stories) }
   claim every index, exposure in result { exposure.is_exact(lot, quotas[index]) }
 
   footprints = List.filled_by(lot.max_stories.size, cell => lot.footprint(cell))
@@ -95,6 +104,7 @@ fn trace_quotas(lot: Lot, quotas: [Quota]) -> List<Exposure> {
 fn trace_quota(lot: Lot, footprints: [Footprint], quota: Quota) -> Exposure {
   proved require are_cells_of(footprints, lot), quota.faces_its_sun()
   claim result.is_well_formed(lot.max_stories)
+  claim result.leaves_room_for(lot.min_stories)
   claim result.is_exact(lot, quota)
 
   var at_risk = quota.sunny.map(sample => caps_of(quota.window.ray(sample), lot, footprints))
@@ -105,7 +115,12 @@ fn trace_quota(lot: Lot, footprints: [Footprint], quota: Quota) -> Exposure {
 
   // A ray that the least heights stop can't be kept open, so the others have to make up the count.
   // That leaves no cap below a least height, and so no search goes below one.
+  proof stopped_rays_never_count(at_risk, lot)
   at_risk.retain(caps => clears_caps(lot.min_stories, caps))
+  if at_risk.size < needed {
+    panic("a site is refused if its least heights darken a window")
+  }
+
   Exposure { rays: at_risk, needed }
 }
 

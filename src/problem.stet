@@ -3,7 +3,7 @@ part proofs/problem
 
 import ./exposure { Cap, Exposure, are_well_formed, clears_caps, fits_under, trace_site }
 import ./requirement { Requirement, are_all_of, list_requirements }
-import ./site { Site, Stories, is_within_limits }
+import ./site { Site, Stories, fits_lot }
 
 // The space that a ray needs above the lot. It has a cap for each cell that could block the ray,
 // in the cells' order. Its owner is the position of the demand that it counts toward.
@@ -38,20 +38,26 @@ pub spec fn Problem.is_met(self, owner: Int, stories: [Stories]) -> Bool {
       >= demand.needed
 }
 
-// No cap is too tight or too loose: a design meets a demand exactly when it keeps that
-// requirement.
+// No cap is too tight or too loose: a design that fits the lot meets a demand exactly when it
+// keeps that requirement.
 pub spec fn Problem.stands_for(self, site: Site) -> Bool {
   @max_stories == site.lot.max_stories
     and are_all_of(@requirements, site.windows, site.rules)
     and every stories: List<Stories> {
-      not is_within_limits(site.lot, stories) or every index, requirement in @requirements {
+      not fits_lot(site.lot, stories) or every index, requirement in @requirements {
         @is_met(index, stories) == requirement.is_kept(site, site.lot.blocks(stories))
       }
     }
 }
 
+// Whether none of its caps would hold a cell below these heights.
+pub spec fn Problem.leaves_room_for(self, stories: [Stories]) -> Bool {
+  every corridor in @corridors { fits_under(stories, corridor.caps) }
+}
+
 pub fn Problem.new(site: Site) -> Problem {
   claim result.stands_for(site)
+  claim result.leaves_room_for(site.lot.min_stories)
 
   requirements = list_requirements(site.windows, site.rules)
   gather(site.lot.max_stories, requirements, trace_site(site, requirements))
@@ -67,6 +73,11 @@ pub fn Problem.protecting(self, is_kept: pure fn(Requirement) -> Bool) -> Proble
     }
   }
 
+  // Whatever is waived, the least heights stay in force.
+  claim every least: List<Stories> {
+    if @leaves_room_for(least) { result.leaves_room_for(least) }
+  }
+
   exposures = List.filled_by(@demands.size, owner => {
     if is_kept(@requirements[owner]) { @exposure(owner) } else { Exposure { rays: [], needed: 0 } }
   })
@@ -78,6 +89,9 @@ fn Problem.exposure(self, owner: Size) -> Exposure {
   require owner < @demands.size
   claim result.is_well_formed(@max_stories)
   claim every stories: List<Stories> { result.is_met(stories) == @is_met(owner, stories) }
+  claim every least: List<Stories> {
+    if @leaves_room_for(least) { result.leaves_room_for(least) }
+  }
 
   Demand { first, end, needed } = @demands[owner]
   Exposure { rays: @corridors[first..end].map(corridor => corridor.caps), needed }
@@ -95,6 +109,10 @@ fn gather(max_stories: [Stories], requirements: [Requirement], exposures: [Expos
   claim result.max_stories == max_stories and result.requirements == requirements
   claim every stories: List<Stories> {
     every owner, exposure in exposures { result.is_met(owner, stories) == exposure.is_met(stories) }
+  }
+
+  claim every least: List<Stories> {
+    if exposures.all(exposure => exposure.leaves_room_for(least)) { result.leaves_room_for(least) }
   }
 
   var corridors = List<Corridor>(), demands = List<Demand>()

@@ -7,9 +7,13 @@ import ./geometry { Block, passes_through }
 import ./problem { Problem }
 import ./requirement { list_groups, list_requirements }
 import ./search { Effort }
-import ./site { Rule, Site, Stories, Window, is_counted, is_covered, is_within_limits }
+import ./site {
+  Lot, Rule, Site, Stories, Window, fits_lot, is_counted, is_covered, is_within_limits,
+}
 import ./sun { Sample }
-import ./sunshine { Verified, is_measured, is_protected, is_sunny, keeps_rule, sun_before, verify }
+import ./sunshine {
+  Verified, is_feasible, is_measured, is_protected, is_sunny, keeps_rule, sun_before, verify,
+}
 import ./top_up { is_full, is_stuck }
 
 pub data Study { design: Verified, window_costs: List<Cost>, rule_costs: List<Cost> }
@@ -46,7 +50,7 @@ pub spec fn would_stop_real_sun(site: Site, stories: [Stories], cell: Int) -> Bo
 
 pub fn Study.new(site: Site, effort: Effort) -> Study {
   // The search isn't proved. The first two claims hold because its answer is verified on every run.
-  claim is_within_limits(site.lot, result.design.stories)
+  claim fits_lot(site.lot, result.design.stories)
   claim every window in site.windows {
     is_protected(site, window, site.lot.blocks(result.design.stories))
   }
@@ -104,4 +108,18 @@ pub proof fn blocked_rays_change_nothing(site: Site, other: Site, effort: Effort
   }
 
   only_sunny_rays_are_traced(site, other, list_requirements(site.windows, site.rules))
+}
+
+// No site that has an acceptable design is refused for the shadow of its least heights.
+pub proof fn any_design_means_feasible(site: Site, stories: [Stories]) {
+  require fits_lot(site.lot, stories)
+  require every window in site.windows { is_protected(site, window, site.lot.blocks(stories)) }
+  claim is_feasible(site)
+
+  lowest = site.lot.blocks(site.lot.min_stories)
+  taller = site.lot.blocks(stories)
+  prove every window in site.windows { is_protected(site, window, lowest) } by {
+    lower_is_sunnier(site.lot, window, stories)
+    if not is_protected(site, window, lowest) { loses_a_sample(site, window, taller, lowest) }
+  }
 }

@@ -3,9 +3,7 @@ part of exposure
 
 spec fn Exposure.is_exact(self, lot: Lot, quota: Quota) -> Bool {
   every stories: List<Stories> {
-    if is_within_limits(lot, stories) {
-      @is_met(stories) == keeps_enough(quota, lot.blocks(stories))
-    }
+    if fits_lot(lot, stories) { @is_met(stories) == keeps_enough(quota, lot.blocks(stories)) }
   }
 }
 
@@ -120,6 +118,16 @@ proof fn spare_rays_decide(traced: [List<Cap>], lot: Lot, quota: Quota) {
   } by {
     clear_rays_are_sunny(traced, lot, quota.window, quota.sunny, stories, lot.blocks(stories))
     uncapped_rays_are_clear(traced, stories)
+  }
+}
+
+// A ray that the least heights stop is stopped by every design that reaches them.
+proof fn stopped_rays_never_count(rays: [List<Cap>], lot: Lot) {
+  spec left = rays.filter(caps => fits_under(lot.min_stories, caps))
+  claim every stories: List<Stories> {
+    if fits_lot(lot, stories) {
+      left.count(caps => fits_under(stories, caps)) == rays.count(caps => fits_under(stories, caps))
+    }
   }
 }
 

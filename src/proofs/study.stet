@@ -1,8 +1,9 @@
-// Carries `is_full` from a site's Problem back to its windows and rays.
+// Carries `is_full` from a site's Problem back to its windows and rays, and shows that a lower
+// building takes no more sun.
 part of study
 
 proof fn no_floor_is_wasted(site: Site, problem: Problem, stories: [Stories]) {
-  require is_within_limits(site.lot, stories)
+  require fits_lot(site.lot, stories)
   require every window in site.windows { is_protected(site, window, site.lot.blocks(stories)) }
   require problem.stands_for(site), is_full(problem, stories)
   claim every cell, count in stories {
@@ -16,7 +17,7 @@ proof fn no_floor_is_wasted(site: Site, problem: Problem, stories: [Stories]) {
 }
 
 proof fn stuck_means_darker(site: Site, problem: Problem, stories: [Stories], cell: Size) {
-  require is_within_limits(site.lot, stories),
+  require fits_lot(site.lot, stories),
     cell < stories.size,
     stories[cell] < site.lot.max_stories[cell]
   require problem.stands_for(site), is_full(problem, stories)
@@ -90,4 +91,13 @@ proof fn fewer_counted(sunny: [Sample], rule: Rule, window: Window, blocks: [Blo
   spec left = sunny.filter(sample => is_sunny(window, sample, blocks))
   claim left.count(sample => is_counted(rule, sample))
     <= sunny.count(sample => is_counted(rule, sample))
+}
+
+proof fn lower_is_sunnier(lot: Lot, window: Window, stories: [Stories]) {
+  require fits_lot(lot, stories)
+  claim every sample: Sample {
+    if is_sunny(window, sample, lot.blocks(stories)) {
+      is_sunny(window, sample, lot.blocks(lot.min_stories))
+    }
+  }
 }
