@@ -288,6 +288,11 @@ fn read_lot(entry: LotEntry) -> Lot {
 }
 
 fn read_least_heights(rows: [List<LeastHeight>], lot: Lot) -> List<Stories> {
+  claim if succeeds {
+    result.size == lot.max_stories.size
+      and every cell, count in result { count == rows[cell / lot.columns][cell % lot.columns] }
+  }
+
   if rows.size != lot.rows() or rows.any(row => row.size != lot.columns) {
     fail InvalidSite {
       reason: `"min_stories" must have the same rows and columns as "max_stories"`,

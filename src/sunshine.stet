@@ -100,6 +100,16 @@ fn loses_too_many(required: SampleCount, before: Size, after: Size) -> Bool {
 }
 
 fn Sunshine.shortfall(self, window: Window, rules: [Rule]) -> Shortfall? {
+  claim every site: Site {
+    every new_building: [Block] {
+      is_own =
+        @before == sun_before(site, window) and @after == sun_after(site, window, new_building)
+      if is_own and rules == site.rules {
+        (result is none) == is_protected(site, window, new_building)
+      }
+    }
+  }
+
   if window.required is some(required) and loses_too_many(required, @before.size, @after.size) {
     owed = min(required, @before.size)
     return Shortfall { window: window.name, rule: none, owed, left: @after.size }
