@@ -54,7 +54,7 @@ bottom left corner at x = 0, y = 0. x runs to the right, y toward the top, and z
 | `latitude` | Degrees north, or negative for south. |
 | `dates` | The test dates. |
 | `required_samples` | The sunny samples that each window must keep, **over all the dates together**. This is the *plain count*. It can be left out if every window has its own, or is covered by a rule. |
-| `lot` | `cell_size`, the side of a square cell; `story_height`; and `max_stories`, each cell's limit, in rows from the top. A cell of 0 stays empty, and prints as a dot. |
+| `lot` | `cell_size`, the side of a square cell; `story_height`; and `max_stories`, each cell's limit, in rows from the top. A cell of 0 stays empty, and prints as a dot. It may also have `min_stories`, each cell's least height. See [Least heights](#least-heights). |
 | `windows` | Each has a `name`, and a point `x`, `y`, `z`. It may have its own `required_samples`, and a `facing`, in degrees clockwise from the top of the plan. With no facing, as for a skylight, sun from any side counts. |
 | `rules` | Optional. Further counts for certain dates, hours or windows. See [Rules](#rules). |
 | `buildings` | Optional. Each is a box with a `name`, `x` and `y` as `[from, to]`, and a `height`. Use several for another shape. Leave out any that will be torn down. |
@@ -73,6 +73,37 @@ every cell built to its limit. The message names the first such cell, counting r
 1 at the top left. A window may be on the lot line, even in a neighbor's wall there, or on an outer
 wall or a roof of that largest building, or above it. To protect a spot in a courtyard, give its cell
 0 stories.
+
+## Least heights
+For a street wall or a podium, give the lot `min_stories`. It's a grid like `max_stories`, with each
+cell's least height in whole stories. The default is 0 for every cell. A least height that equals
+the limit fixes that cell's height.
+
+The example leaves its bottom left corner at 2 stories. [This site](examples/elm-street-wall.json)
+is the same, but asks for 3 along the bottom row. Other cells may then come out lower or higher.
+Here, the one above that corner drops from 10 stories to 4, and the total falls by 125 m²:
+
+```text
+Largest floor area found: 6,425 m², of the 8,400 m² that the height limits allow
+
+Allowed heights, in stories of 3 m on cells of 5 m
+ 4  10   5   5   4   5   5   6
+10   7   7   6   6   7   7   8
+10   8   8   8   8   9   9   9
+ 4   9  10  10  10  10   .   .
+ 3   6   6   6   6   6   .   .
+```
+
+The least heights stay in force in both columns of the costs. "Lost if it's the only one" is still
+measured from the height limits.
+
+A site is refused if `min_stories` doesn't have the rows and columns of `max_stories`, if an entry
+is negative or isn't a whole number, or if one is above its cell's limit, even a limit of 0. For
+that, the message names the first such cell.
+
+**Least heights never outrank a window's sun.** If they alone would leave a window less than its
+plain count or a rule owes it, no building can have both, and the site is refused. The message names
+the first such window, and the rule unless it's the plain count that's short.
 
 ## Rules
 In the example, two windows lose all their December sun and still comply, since March makes up their
@@ -149,16 +180,18 @@ the other rules and the plain counts, and "the only one" drops them all.
 ## How sure the answer is
 **Proved,** for the rounded lengths and sun directions that the program works with:
 - A block stops a ray exactly when some point of the ray is inside it.
-- The cells tile the lot, with no gap or overlap. Each has the same row and column in the file's grid
-  of limits, on the plan, and in the report's grid of heights.
+- The cells tile the lot, with no gap or overlap. Each has the same row and column in the file's
+  grids of limits and least heights, on the plan, and in the report's grid of heights.
 - The new building is whole stories on each cell, standing on the ground.
 - The sunshine that's handed to the report, before and after, is exactly the samples that are in front
   of each window's wall and that no block stops, under the heights that are handed over with it.
 - A rule counts exactly the samples on its dates that are at or after its `from` and before its `to`.
-- The final check accepts a design exactly when it's within the height limits, and every window keeps
-  its plain count and, under each rule that covers it, that rule's count of that rule's samples. A
-  window that's already below a count has to lose none of the sun that counts toward it.
-- The restrictions that the search is given are neither tighter nor looser than that check.
+- The final check accepts a design exactly when every cell is between its least height and its
+  limit, and every window keeps its plain count and, under each rule that covers it, that rule's
+  count of that rule's samples. A window that's already below a count has to lose none of the sun
+  that counts toward it.
+- For designs between those heights, the restrictions that the search is given are neither tighter
+  nor looser than that check. None of them holds a cell below its least height, whatever is waived.
 - No cell could take one more story. Each is at its limit, or another story there would leave some
   window with less sun than its plain count or a rule owes it.
 - A ray that an existing building blocks never restricts the new one. A cell only stays below its
@@ -170,27 +203,33 @@ the other rules and the plain counts, and "the only one" drops them all.
   their limits.
 - No site is accepted that has a window with no plain count and no rule, two rules of one name, or a
   rule whose dates or windows are empty, repeated or not the site's.
+- No site is accepted that has a least height above its limit, or whose least heights alone would
+  take sun that a window is owed. A site is only refused for their shadow if no design could pass
+  the final check.
 
 These proofs are about runs that finish. They don't show that every valid site gets a report.
 
-**Checked on every run:** that the design is within the limits and leaves every window its sun,
-under the plain counts and the rules. The search isn't proved to do that, so its design has to pass
-the final check before anything is printed. If it didn't, the program would stop with a panic.
+**Checked on every run:** that the design is between the least heights and the limits, and leaves
+every window its sun, under the plain counts and the rules. The search isn't proved to do that, so
+its design has to pass the final check before anything is printed. If it didn't, the program would
+stop with a panic.
 
 **Only tested:**
 - Reading the file's values, including which way a `facing` in degrees points.
 - The other refusals, what each message names, and that a valid site is accepted.
 - The sun's position, and the times that are sampled.
 - The report's text: its layout, the sunshine tables, the areas and the ranking.
-- Which counts are waived for a window's costs, and for a rule's.
+- Which counts are waived for a window's costs, and for a rule's, and that the designs behind the
+  costs keep the least heights.
 - That the search finishes and passes the final check.
-- That the area and the costs equal those from trying every design, on drawn lots of up to six cells.
-  Some are low, with neighbors on every side, and some are tall, under a real sun. Both kinds are
-  tried with rules too.
+- That the area and the costs equal those from trying every design, on drawn lots of up to six
+  cells. Some are low, with neighbors on every side, and some are tall, under a real sun. Both kinds
+  are tried with rules too. With least heights, so are the area on both kinds and the costs on low
+  ones.
 - That `--effort` finds a larger design on one site, and a better cost on another.
 
 Scripts also trace the printed heights again by other formulas, for one lot of 400 cells and for 60
-small ones at many latitudes and bearings, each without rules and with some.
+small ones at many latitudes and bearings, each without rules, with some, and with least heights.
 
 **Not guaranteed, on a lot of any size:** a larger design may exist, and the costs are estimates
 from shorter searches. A waiver may gain more or less than is shown, and a window alone may take

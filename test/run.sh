@@ -10,6 +10,9 @@ diff "$examples/elm-street.txt" report
 "$PROGRAM" "$examples/elm-street-december.json" > december
 diff "$examples/elm-street-december.txt" december
 
+"$PROGRAM" "$examples/elm-street-wall.json" > wall
+diff "$examples/elm-street-wall.txt" wall
+
 # A far longer search finds no more floor area.
 "$PROGRAM" --effort 20 - < "$examples/elm-street.json" > longer
 test "$(head -n 1 longer)" = "$(head -n 1 report)"
