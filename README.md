@@ -178,41 +178,46 @@ A window's costs are for its plain count and its part in every rule, together. W
 the other rules and the plain counts, and "the only one" drops them all.
 
 ## How sure the answer is
+**Sun is only protected at the sampled moments.** The new building may shade a window between two
+samples that it keeps, and small cells let it do so far more. In the December example, 4 Elm parlor's
+8 samples come to 124 minutes of sun. With the lot redrawn on cells of 1 m, they come to 33. For
+small cells, shorten `sample_minutes` and raise the counts to match.
+
+Below, a window is *owed* its plain count and, under each rule that covers it, that rule's count of
+that rule's samples. If it's already below a count, it's owed all the sun that counts toward it.
+
+**Checked on every run:** every cell is between its least height and its limit, and every window
+keeps the sun that it's owed. The search isn't proved to do that, so its design has to pass a final
+check before anything is printed. If it didn't, the program would stop with a panic.
+
 **Proved,** for the rounded lengths and sun directions that the program works with:
-- A block stops a ray exactly when some point of the ray is inside it.
-- The cells tile the lot, with no gap or overlap. Each has the same row and column in the file's
-  grids of limits and least heights, on the plan, and in the report's grid of heights.
+- The final check accepts every design that meets those two conditions, and no other.
 - The new building is whole stories on each cell, standing on the ground.
-- The sunshine that's handed to the report, before and after, is exactly the samples that are in front
-  of each window's wall and that no block stops, under the heights that are handed over with it.
+- The cells tile the lot, with no gap or overlap. Each has the same row and column in the file's
+  grids, on the plan, and in the report.
+- A building stops a ray exactly when some point of the ray is inside it.
+- A sample is sunny for a window exactly when the sun is in front of the window and no building stops
+  the ray. "Before" is measured with the existing buildings, and "after" adds the chosen heights.
+  Printing those counts is only tested.
 - A rule counts exactly the samples on its dates that are at or after its `from` and before its `to`.
-- The final check accepts a design exactly when every cell is between its least height and its
-  limit, and every window keeps its plain count and, under each rule that covers it, that rule's
-  count of that rule's samples. A window that's already below a count has to lose none of the sun
-  that counts toward it.
-- For designs between those heights, the restrictions that the search is given are neither tighter
-  nor looser than that check. None of them holds a cell below its least height, whatever is waived.
-- No cell could take one more story. Each is at its limit, or another story there would leave some
-  window with less sun than its plain count or a rule owes it.
-- A ray that an existing building blocks never restricts the new one. A cell only stays below its
-  limit for a ray that really reaches a window, and two sites that differ only in blocked rays get the
-  same heights and costs.
-- No site is accepted that has a window shut inside existing buildings or facing into them, a building
-  on a cell that may be built on, or a repeated date.
-- No site is accepted that has a window which the lot's cells could shut in, at any heights within
-  their limits.
-- No site is accepted that has a window with no plain count and no rule, two rules of one name, or a
-  rule whose dates or windows are empty, repeated or not the site's.
-- No site is accepted that has a least height above its limit, or whose least heights alone would
-  take sun that a window is owed. A site is only refused for their shadow if no design could pass
-  the final check.
+- Among designs between the least heights and the limits, the search is free to choose just those
+  that pass the final check. No ray that it keeps open holds a cell below its least height, whatever
+  is waived.
+- No cell could take one more story. Each is at its limit, or another story there would take sun that
+  a window is owed. Lowering one cell to raise others may still give a larger building.
+- A ray that an existing building blocks never restricts the new one. Two sites that differ only in
+  such rays get the same heights and costs.
+- No site is accepted that has:
+  - a window that's shut inside existing buildings, or faces into one that it touches;
+  - a window that the lot's cells could shut in, at any heights within their limits;
+  - a window with no plain count and no rule;
+  - a building on a cell that may be built on;
+  - a repeated date, or two rules of one name;
+  - a rule whose dates or windows are empty, repeated or not the site's;
+  - a least height above its limit, or least heights that alone would take sun that a window is owed.
+- A site is only refused for the shadow of its least heights if no design could pass the final check.
 
 These proofs are about runs that finish. They don't show that every valid site gets a report.
-
-**Checked on every run:** that the design is between the least heights and the limits, and leaves
-every window its sun, under the plain counts and the rules. The search isn't proved to do that, so
-its design has to pass the final check before anything is printed. If it didn't, the program would
-stop with a panic.
 
 **Only tested:**
 - Reading the file's values, including which way a `facing` in degrees points.
