@@ -71,3 +71,66 @@ NOTES.md's open question stands too: least heights that darken a window are refu
   costs differed, by 1, 2 and 11 stories. All zeros gave the same report as no `min_stories`, and
   asking for the printed heights as the least gave those heights back.
 - The example with 365 dates (9 s), with a rule for each of them (34 s), and on 4,000 cells (0.2 s).
+
+## 2027-01-08, second review, at ac5669a
+One small bug. I saw no window left short of its counts, and no panic. The code hasn't changed since
+the review above, so its bug and its gaps still stand.
+
+### Bug: a window whose rays are all blocked can make the building smaller
+**Input:** `python3 dark.py | tmp/main -`, with the script below, and then
+`python3 dark.py back | tmp/main -`. The second only adds a window on the far wall of the north
+neighbor, where that building blocks every ray. The report says that it "has no sun now".
+
+**Right answer:** the same heights and area both times. SPEC.md says that a ray blocked by an existing
+building never restricts the new one, and NOTES.md's rule 3 that such sun never makes it smaller.
+README.md says, as proved, that two sites that differ only in such rays get the same heights and costs.
+
+**What it did:** the area fell from **8,550 to 8,500 m²**. The shape changed too: the fifth column
+went from 2 stories to 20, and the sixth and seventh from 20 to 1 or 2. Waiving N2 is then said to gain
+2,300 m², more than the 2,275 that N2 takes alone. With `--effort 10`, both give 8,550.
+
+It's rare, and both designs keep every count. On 8,120 drawn sites of up to 100 cells, adding one
+sunless window lowered the area on 2, raised it on none, and changed the heights on 289.
+
+```python
+import json, sys
+north = [(35, 1.5), (44, 1.5), (22, 4.5), (44, 1.5), (39, 4.5), (4, 4.5), (4, 1.5)]
+windows = [dict(name=f"N{i}", x=x, y=25, z=z, facing=180) for i, (x, z) in enumerate(north)]
+windows += [dict(name=f"E{i}", x=56, y=y, z=4.5, facing=270) for i, y in enumerate([15, 14, 1])]
+if sys.argv[1:] == ["back"]:
+    windows.append(dict(name="Back", x=10, y=35, z=1.5))
+print(json.dumps(dict(
+    latitude=52, grid_bearing=-20, dates=["2027-03-20", "2027-12-21"],
+    hours={"from": "08:00", "to": "16:00"}, required_samples=20,
+    lot=dict(cell_size=5, story_height=3, max_stories=[[20] * 10] * 3),
+    buildings=[dict(name="n", x=[-20, 70], y=[25, 35], height=12),
+               dict(name="e", x=[56, 66], y=[0, 15], height=12)], windows=windows)))
+```
+
+### For the owner to decide
+The documents allow each of these.
+
+1. **Sun that only grazes the wall counts in full.** In examples/elm-street.json, "Nursery" keeps its
+   16 samples, but 8 of them come within about 12° of its wall, and one within half a degree. Little
+   of that would get past a window's frame. With no `hours`, sun 1° above the horizon counts too.
+   Should a site be able to set a least angle to the wall, and to the horizon?
+2. **A window on the lot line that has no sun can be walled up.** Add to the example a box at x 5 to
+   20, y -10 to 0, 9 m high, with a window at (12, 0, 1.5) and `facing` 0. The design puts 6 stories
+   flat against the glass, and the report only says "has no sun now". Should it warn?
+3. **The order of the windows can change the answer.** Of 30 shuffles of the ten windows above, 25
+   gave 8,550 m² and 5 gave 8,500. So two parties who type in the same street may get different
+   heights. Should "the same site always gives the same report" hold in any order?
+
+### What I tried
+- 56 slips and odd values in the December example: spans of one or three numbers, unknown fields
+  inside `hours` and rules, keys given twice or escaped, nulls, times with zones or seconds, huge
+  counts, and odd names. Each was refused in one line or read sensibly.
+- The sun, against NOAA's formulas, minute by minute, on 600 drawn sites with dates from 1900 to 2099,
+  latitudes up to 64° north and south, and any bearing and facing. No count was off by more than 2.
+- NOTES.md's rules 8 and 9, against builds from before rules (b0fd624) and before least heights
+  (086be53). On 40 drawn sites the reports were the same, and the total times within 2%.
+- Other kinds of size: 20,000 boxes, 20,000 sunless windows under one rule, 100,000 cells, stories of
+  1 cm, and 365 dates with the counts scaled to match. Each took under 5 s. With limits of up to
+  100,000 stories, or cells down to 0.5 m, more `--effort` found no more area.
+- One, two and four cores, which gave the same report; a link, a pipe, closed input and output, and
+  wrong options.
