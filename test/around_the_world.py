@@ -111,18 +111,23 @@ def clock(minute):
     return f"{minute // 60:02}:{minute % 60:02}"
 
 
-restricted = cut_by_rules = refused = 0
+restricted = cut_by_rules = refused = warned = warned_by_rules = 0
 for seed in range(SITES):
     print("seed", seed)
     rng = random.Random(seed)
     site = make_site(rng)
-    stories = retrace.check(site)
+    stories, warnings = retrace.check(site)
+    warned += warnings > 0
     restricted += stories < sum(map(sum, site["lot"]["max_stories"]))
     ruled = with_rules(rng, site)
-    cut_by_rules += retrace.check(ruled) < stories
+    ruled_stories, ruled_warnings = retrace.check(ruled)
+    cut_by_rules += ruled_stories < stories
+    warned_by_rules += ruled_warnings > warnings
     refused += check_least_heights(rng, ruled)
 
 # A site that's built to its limits shows little.
 assert restricted >= SITES // 2, restricted
 assert cut_by_rules >= SITES // 4, cut_by_rules
 assert refused >= SITES // 2, refused
+assert warned >= SITES // 10, warned
+assert warned_by_rules >= SITES // 10, warned_by_rules

@@ -1,5 +1,5 @@
 """Runs the built program, $PROGRAM, on a site. Then it traces the printed heights again, in
-floating point and by other formulas, and compares the sunshine."""
+floating point and by other formulas, and compares the sunshine and the warnings."""
 import json
 import os
 import subprocess
@@ -7,6 +7,7 @@ from math import acos, asin, cos, radians, sin, tau
 
 DECLINATIONS = {"2027-03-20": -0.13922, "2027-12-21": -23.43344}
 ALL_DAY = {"from": "00:00", "to": "24:00"}
+WARNING = "Warning: traced minute by minute, these windows keep less than three quarters of their due"
 
 
 def minute_of(time):
@@ -62,6 +63,15 @@ def blocks_of(lot, heights):
             }
 
 
+def rows_of(lot, heights):
+    """Each row's blocks, after one that's around them all. A ray that passes it passes them."""
+    blocks, columns = list(blocks_of(lot, heights)), len(heights[0])
+    for first in range(0, len(blocks), columns):
+        row = blocks[first : first + columns]
+        tallest = max(row, key=lambda block: block["height"])
+        yield {**tallest, "x": [0, columns * lot["cell_size"]]}, row
+
+
 def covers(rule, window):
     return window["name"] in rule.get("windows", [window["name"]])
 
@@ -93,8 +103,26 @@ def check_refused(site):
     assert run.stderr.startswith('sunlot: "min_stories" alone would leave the window'), run
 
 
+def warnings_for(site, heights):
+    """The words of a row for each count that's left under three quarters of its minutes."""
+    minutes = list(sun_directions({**site, "sample_minutes": 1}))
+    rows = list(rows_of(site["lot"], heights))
+    for window in site["windows"]:
+        before = sunny(window, minutes, site["buildings"])
+        plain_count = window.get("required_samples", site.get("required_samples", 0))
+        for rule in [{"name": "-", "required_samples": plain_count}, *site.get("rules", [])]:
+            counted = [sun for sun in before if covers(rule, window) and counts_for(rule, sun)]
+            due, left = min(rule["required_samples"] * site["sample_minutes"], len(counted)), 0
+            while counted and left < 0.75 * due:
+                sun = counted.pop()
+                near = (row for around, row in rows if is_stopped(window, sun, around))
+                left += all(sunny(window, [sun], row) for row in near)
+            if left < 0.75 * due:
+                yield [window["name"], rule["name"], str(due), str(left)]
+
+
 def check(site):
-    """Returns the number of stories that were printed."""
+    """Returns the number of stories that were printed, and the number of warnings."""
     report = subprocess.check_output([os.environ["PROGRAM"], "-"], input=json.dumps(site).encode())
     area, grid, sunshine, *rest = (section.splitlines() for section in report.decode().split("\n\n"))
 
@@ -105,6 +133,12 @@ def check(site):
     assert f"found: {stories * lot['cell_size']**2:,} {site.get('unit', 'm')}" in area[0], area
     for line, least in zip(heights, lot.get("min_stories", [])):
         assert all(count >= lowest for count, lowest in zip(line, least)), grid
+
+    warnings = list(warnings_for(site, heights))
+    if warnings:
+        section = rest.pop(1 if rules else 0)
+        assert section[0] == WARNING, warnings
+        assert [row.split() for row in section[2:-1]] == warnings, (section, warnings)
     assert len(rest) == (3 if rules else 1), rest
 
     new_building = list(blocks_of(lot, heights))
@@ -144,4 +178,4 @@ def check(site):
             for window, after, spare in kept
         ), block
 
-    return stories
+    return stories, len(warnings)
