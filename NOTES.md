@@ -19,16 +19,18 @@
 6. No floor is given up for nothing: one more story on any cell would break one of the rules above.
 7. No site is accepted with a window that faces into the wall that it's on, or that the new
    building could swallow, or that has no plain count and no rule.
-8. A site with no rules, or an empty list of them, gets the report that it got before there were
-   rules, and as fast.
-9. A site with no `min_stories`, or with all zeros there, gets the report that it got before there
-   were least heights, and as fast.
+8. An empty list of rules gets the same report as none. Rules cost a site that has none no time, and
+   add no table to its report.
+9. All zeros in `min_stories` get the same report as none. Least heights cost such a site no time.
+10. No report leaves my window under three quarters of its minutes due without saying so.
 
 ## Other rules
 - The ground is level, and a window is one point. The sun is a point too, with no refraction, and its
   declination for a whole date is the one at noon UTC.
 - A sample is taken in the middle of its period, and only if the sun is up then. A part of a period
   that's left at the end of the hours isn't sampled.
+- The trace by the minute takes every whole minute of the hours, even in that last part. So a window
+  that "has no sun now" at the samples may still be due some minutes, and be warned of.
 - "24:00" is refused as the end of the hours.
 - As a count is over all of its dates together, a window may lose its winter sun if it keeps enough
   in spring. To protect one date, give it a rule of its own.

@@ -180,8 +180,28 @@ the other rules and the plain counts, and "the only one" drops them all.
 ## How sure the answer is
 **Sun is only protected at the sampled moments.** The new building may shade a window between two
 samples that it keeps, and small cells let it do so far more. In the December example, 4 Elm parlor's
-8 samples come to 124 minutes of sun. With the lot redrawn on cells of 1 m, they come to 33. For
-small cells, shorten `sample_minutes` and raise the counts to match.
+8 samples come to 124 minutes of sun. With the lot redrawn on cells of 1 m, they come to 33.
+
+So the heights are chosen by the samples, and then traced again as if `sample_minutes` were 1. For
+each count of each window, plain or under a rule, *minutes due* is the count times `sample_minutes`,
+or the minutes that count toward it with only the existing buildings, if that's less. *Minutes left*
+is how many count toward it under the printed heights. Where that's less than three quarters of the
+minutes due, the report says so after its last sunshine table, and still exits with 0. On those cells
+of 1 m, it says:
+
+```text
+Warning: traced minute by minute, these windows keep less than three quarters of their due
+Window         Rule      Minutes due  Minutes left
+4 Elm parlor   -                 420           287
+4 Elm parlor   December          120            33
+4 Elm bedroom  December          120            52
+6 Elm parlor   -                 420           312
+6 Elm parlor   December          120            54
+Shorten the samples and raise the counts to match, or use larger cells.
+```
+
+A "-" stands for the plain count. **A smaller shortfall gets no warning,** so a window that's due two
+hours may be left 90 minutes with nothing said.
 
 Below, a window is *owed* its plain count and, under each rule that covers it, that rule's count of
 that rule's samples. If it's already below a count, it's owed all the sun that counts toward it.
@@ -199,6 +219,9 @@ check before anything is printed. If it didn't, the program would stop with a pa
 - A sample is sunny for a window exactly when the sun is in front of the window and no building stops
   the ray. "Before" is measured with the existing buildings, and "after" adds the chosen heights.
   Printing those counts is only tested.
+- A warning is found for each count that the heights leave under three quarters of its minutes due,
+  and for no other, with the true minutes. Which moments are traced, and printing the warnings in
+  order, are only tested.
 - A rule counts exactly the samples on its dates that are at or after its `from` and before its `to`.
 - Among designs between the least heights and the limits, the search is free to choose just those
   that pass the final check. No ray that it keeps open holds a cell below its least height, whatever
@@ -233,8 +256,9 @@ These proofs are about runs that finish. They don't show that every valid site g
   ones.
 - That `--effort` finds a larger design on one site, and a better cost on another.
 
-Scripts also trace the printed heights again by other formulas, for one lot of 400 cells and for 60
-small ones at many latitudes and bearings, each without rules, with some, and with least heights.
+Scripts also trace the printed heights again by other formulas, by the sample and by the minute, for
+one lot of 400 cells and for 60 small ones at many latitudes and bearings, each without rules, with
+some, and with least heights.
 
 **Not guaranteed, on a lot of any size:** a larger design may exist, and the costs are estimates
 from shorter searches. A waiver may gain more or less than is shown, and a window alone may take

@@ -3,6 +3,7 @@ import time { Date }
 import unicode { Align, format_table }
 import ./costs { Cost }
 import ./geometry { steps_per_unit }
+import ./minutes { Warning }
 import ./site { Length, Lot, SampleCount, Site, Stories, Window }
 import ./study { Study }
 import ./sun { Sample }
@@ -23,6 +24,7 @@ pub fn report(site: Site, study: Study) -> Text {
 
   has_rules = not site.rules.is_empty()
   if has_rules { sections.push(rules_section(site, study.design.sunshine)) }
+  if not study.warnings.is_empty() { sections.push(warnings_section(site, study.warnings)) }
   sections.push(costs_section(site, :window, study.window_costs))
   if has_rules { sections.push(costs_section(site, :rule, study.rule_costs)) }
   sections.join("\n")
@@ -116,6 +118,19 @@ fn rules_section(site: Site, sunshine: [Sunshine]) -> Text {
   }
 
   "Sunshine under each rule\n" + format_table(rows, [:left, :left, :right, :right, :right])
+}
+
+fn warnings_section(site: Site, warnings: [Warning]) -> Text {
+  var rows: List<List<Text>> = [["Window", "Rule", "Minutes due", "Minutes left"]]
+  for warning in warnings {
+    Warning { requirement, due, left } = warning
+    rule: Text = if requirement.rule is some(position) { site.rules[position].name } else { "-" }
+    rows.push([site.windows[requirement.window].name, rule, "{due}", "{left}"])
+  }
+
+  "Warning: traced minute by minute, these windows keep less than three quarters of their due\n"
+    + format_table(rows, [:left, :left, :right, :right])
+    + "Shorten the samples and raise the counts to match, or use larger cells.\n"
 }
 
 fn costs_section(site: Site, subject: Subject, costs: [Cost]) -> Text {

@@ -49,6 +49,7 @@ pub fn three_cells(required: SampleCount) -> Site {
     dates: [equinox],
     sample_minutes: 45,
     samples: [sample(-1, -2, 1), sample(0, -1, 2), sample(1, -2, 2)],
+    minutes: [],
   }
 }
 

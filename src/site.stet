@@ -74,6 +74,7 @@ pub data Site {
   dates: List<Date>,
   sample_minutes: SampleMinutes,
   samples: List<Sample>,
+  minutes: List<Sample>,  // The samples that there would be if `sample_minutes` were 1.
 }
 
 pub fn Lot.rows(self) -> Int {

@@ -190,6 +190,7 @@ pub fn parse(source: [u8]) -> Site {
     dates: sky.dates,
     sample_minutes: sky.sample_minutes,
     samples,
+    minutes: Sky { ..sky, sample_minutes: 1 }.samples(),
   }
 
   check_least_heights(site)

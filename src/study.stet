@@ -4,6 +4,7 @@ part proofs/study
 import ./costs { Cost, with_costs }
 import ./exposure { only_sunny_rays_are_traced }
 import ./geometry { Block, passes_through }
+import ./minutes { Warning, are_warnings_for, find_warnings }
 import ./problem { Problem }
 import ./requirement { list_groups, list_requirements }
 import ./search { Effort }
@@ -16,7 +17,12 @@ import ./sunshine {
 }
 import ./top_up { is_full, is_stuck }
 
-pub data Study { design: Verified, window_costs: List<Cost>, rule_costs: List<Cost> }
+pub data Study {
+  design: Verified,
+  warnings: List<Warning>,
+  window_costs: List<Cost>,
+  rule_costs: List<Cost>,
+}
 
 // Whether one more story on this cell would leave some window with less sun than it's owed.
 pub spec fn would_darken(site: Site, stories: [Stories], cell: Int) -> Bool {
@@ -74,6 +80,9 @@ pub fn Study.new(site: Site, effort: Effort) -> Study {
     }
   }
 
+  // Nobody is left under three quarters of their minutes without a warning.
+  claim are_warnings_for(site, site.lot.blocks(result.design.stories), result.warnings)
+
   // No floor is given up for nothing, or for a ray that an existing building blocks.
   claim every cell, count in result.design.stories {
     if count < site.lot.max_stories[cell] {
@@ -93,7 +102,12 @@ pub fn Study.new(site: Site, effort: Effort) -> Study {
   design =
     verify(site, found.stories) else panic("the search returned a design that breaks the rules")
   proof no_floor_is_wasted(site, problem, found.stories)
-  Study { design, window_costs: found.costs[..windows], rule_costs: found.costs[windows..] }
+  Study {
+    design,
+    warnings: find_warnings(site, design.stories),
+    window_costs: found.costs[..windows],
+    rule_costs: found.costs[windows..],
+  }
 }
 
 // A ray that an existing building blocks never restricts the new one. Such rays can be added,

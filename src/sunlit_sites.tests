@@ -41,6 +41,7 @@ pub fn sunlit_site(seed: Int) -> Site {
     dates: sky.dates,
     sample_minutes: sky.sample_minutes,
     samples,
+    minutes: [],
   }
 }
 

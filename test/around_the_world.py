@@ -1,6 +1,7 @@
 #!/usr/bin/env python3
 """Retraces the reports for small sites at any latitude and bearing, with windows in every wall.
-Each site is run without rules, then with some, and then with least heights too."""
+Each site is run without rules, then with some, then with least heights too, and last with samples
+so far apart that many windows are warned of."""
 import random
 import sys
 
@@ -111,23 +112,21 @@ def clock(minute):
     return f"{minute // 60:02}:{minute % 60:02}"
 
 
-restricted = cut_by_rules = refused = warned = warned_by_rules = 0
+restricted = cut_by_rules = refused = warned = 0
 for seed in range(SITES):
     print("seed", seed)
     rng = random.Random(seed)
     site = make_site(rng)
-    stories, warnings = retrace.check(site)
-    warned += warnings > 0
+    stories, _ = retrace.check(site)
     restricted += stories < sum(map(sum, site["lot"]["max_stories"]))
     ruled = with_rules(rng, site)
-    ruled_stories, ruled_warnings = retrace.check(ruled)
-    cut_by_rules += ruled_stories < stories
-    warned_by_rules += ruled_warnings > warnings
+    cut_by_rules += retrace.check(ruled)[0] < stories
     refused += check_least_heights(rng, ruled)
+    _, warnings = retrace.check(with_rules(rng, {**site, "sample_minutes": 90}))
+    warned += warnings > 0
 
 # A site that's built to its limits shows little.
 assert restricted >= SITES // 2, restricted
 assert cut_by_rules >= SITES // 4, cut_by_rules
 assert refused >= SITES // 2, refused
-assert warned >= SITES // 10, warned
-assert warned_by_rules >= SITES // 10, warned_by_rules
+assert warned >= SITES // 4, warned

@@ -41,9 +41,15 @@ def is_in_front(window, sun):
 def is_stopped(window, sun, block):
     enters, leaves = 1e-9, (block["height"] - window["z"]) / sun["z"]
     for axis in "xy":
-        near, far = sorted((wall - window[axis]) / sun[axis] for wall in block[axis])
-        enters, leaves = max(enters, near), min(leaves, far)
-    return enters < leaves
+        low, high = block[axis]
+        near, far = (low - window[axis]) / sun[axis], (high - window[axis]) / sun[axis]
+        if near > far:
+            near, far = far, near
+        enters = near if near > enters else enters
+        leaves = far if far < leaves else leaves
+        if enters >= leaves:
+            return False
+    return True
 
 
 def sunny(window, suns, blocks):
