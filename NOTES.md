@@ -23,6 +23,7 @@
    add no table to its report.
 9. All zeros in `min_stories` get the same report as none. Least heights cost such a site no time.
 10. No report leaves my window under three quarters of its minutes due without saying so.
+11. Neither a window with no sun nor the order of a list changes any height or cost.
 
 ## Other rules
 - The ground is level, and a window is one point. The sun is a point too, with no refraction, and its
@@ -49,4 +50,6 @@
   Then no window has sun to lose, and the lot is built to its limits.
 - The least heights are part of the new building. Their shadow never counts as "before", and never
   makes a window "already below".
+- Names change no height or cost, and twin windows get the same costs. Of the largest designs that
+  are found, the one that's printed is the lower on the first cell where they differ.
 - The tables of costs leave out the windows and rules that cost nothing. Ties keep the file's order.

@@ -41,9 +41,13 @@ Nursery                       100 m²                     100 m²
 Windows that need the same gap each show little there, so "Lost if it's the only one" gives what each
 would take from the height limits by itself. Neither column adds up to a total.
 
-The same site always gives the same report. `--effort 10` searches ten times as long, and `-` reads
-the site from standard input. The exit code is 1 for a mistake in the site, 2 for a wrong option or a
-file that can't be read, and 3 if the report can't be written.
+The same site always gives the same report. The heights and costs are the same in any order of
+windows, rules, dates and buildings, and with or without a window that has no sun. The tables, and
+their ties, follow the site's order.
+
+`--effort 10` searches ten times as long, and `-` reads the site from standard input. The exit code
+is 1 for a mistake in the site, 2 for a wrong option or a file that can't be read, and 3 if the
+report can't be written.
 
 ## The site file
 It's JSON, like [the example](examples/elm-street.json). Draw the site as a plan, with the lot's
@@ -228,8 +232,8 @@ check before anything is printed. If it didn't, the program would stop with a pa
   is waived.
 - No cell could take one more story. Each is at its limit, or another story there would take sun that
   a window is owed. Lowering one cell to raise others may still give a larger building.
-- A ray that an existing building blocks never restricts the new one. Two sites that differ only in
-  such rays get the same heights and costs.
+- A ray that an existing building blocks never restricts the new one. Two sites that have the same
+  lot, windows and rules, and differ only in such rays, get the same heights and costs.
 - No site is accepted that has:
   - a window that's shut inside existing buildings, or faces into one that it touches;
   - a window that the lot's cells could shut in, at any heights within their limits;
@@ -249,6 +253,7 @@ These proofs are about runs that finish. They don't show that every valid site g
 - The report's text: its layout, the sunshine tables, the areas and the ranking.
 - Which counts are waived for a window's costs, and for a rule's, and that the designs behind the
   costs keep the least heights.
+- That neither the order of a list nor adding a window with no sun changes a height or a cost.
 - That the search finishes and passes the final check.
 - That the area and the costs equal those from trying every design, on drawn lots of up to six
   cells. Some are low, with neighbors on every side, and some are tall, under a real sun. Both kinds

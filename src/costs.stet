@@ -3,7 +3,7 @@
 import parallel
 import ./problem { Problem }
 import ./requirement { Group, Requirement }
-import ./search { Effort, adapted_design }
+import ./search { Effort, adapted_design, largest }
 import ./site { Stories }
 import ./top_up { is_full }
 
@@ -44,9 +44,8 @@ pub fn with_costs(
       }
     })
 
-    best = trials.max_by(trial => trial.restored.sum())
-    if best is some(trial) and trial.restored.sum() > stories.sum() {
-      stories = trial.restored
+    if largest(trials.map(trial => trial.restored)) is some(best) and best.sum() > stories.sum() {
+      stories = best
     } else {
       return Costed { stories, costs: trials.map(trial => trial.cost) }
     }
@@ -61,15 +60,21 @@ fn try_waiving(problem: Problem, stories: [Stories], group: Group, effort: Effor
   // None of its searches stays short when more effort is asked for.
   claim before adapted_design(_, _, steps) { steps >= effort * repair_steps }
 
-  steps = effort * (cost_steps + cost_steps_per_cell * stories.size)
-  waived = adapted_design(problem.protecting(other => not group.has(other)), stories, steps)
-  alone = adapted_design(problem.protecting(other => group.has(other)), stories, steps)
+  waived = search_again(problem.protecting(other => not group.has(other)), stories, effort)
+  alone = search_again(problem.protecting(other => group.has(other)), stories, effort)
   cost = Cost {
     if_waived: waived.sum() - stories.sum(),
     alone: problem.max_stories.sum() - alone.sum(),
   }
 
   Trial { cost, restored: adapted_design(problem, waived, effort * repair_steps) }
+}
+
+// A lone demand's best gap may be far from the design's, and its steps are cheap, so it gets more.
+fn search_again(problem: Problem, stories: [Stories], effort: Effort) -> List<Stories> {
+  steps = effort * (cost_steps + cost_steps_per_cell * stories.size)
+  is_lone = problem.demands.count(demand => demand.needed > 0) == 1
+  adapted_design(problem, stories, if is_lone { 2 * steps } else { steps })
 }
 
 // The requirements that the height limits would break. A group that has none costs nothing.

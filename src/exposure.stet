@@ -14,10 +14,14 @@ import ./sunshine { is_sunny, spare_samples, sun_before, sunny_samples }
 // While a ray is open, this cell can have at most this many stories.
 pub data Cap { cell: Size, stories: Stories }
 
+pub Cap is Ordered
+
 // The caps of each ray that counts toward a requirement and that the new building could either take
 // or leave, and how many of those rays are needed. A ray that counts toward several is in each
 // one's list.
 pub data Exposure { rays: List<List<Cap>>, needed: Size }
+
+pub Exposure is Ordered
 
 // A ray's caps are in the cells' order, and each is below its cell's limit.
 pub spec fn are_well_formed(caps: [Cap], max_stories: [Stories]) -> Bool {
@@ -121,6 +125,8 @@ fn trace_quota(lot: Lot, footprints: [Footprint], quota: Quota) -> Exposure {
     panic("a site is refused if its least heights darken a window")
   }
 
+  // The samples come in the order of the site's dates, which mustn't reach the search.
+  at_risk.sort()
   Exposure { rays: at_risk, needed }
 }
 

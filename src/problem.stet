@@ -55,12 +55,21 @@ pub spec fn Problem.leaves_room_for(self, stories: [Stories]) -> Bool {
   every corridor in @corridors { fits_under(stories, corridor.caps) }
 }
 
+// The demands are sorted by what they ask of the lot. Those that tie are alike, so the search meets
+// the same ones in the same order however the site lists or names its windows and rules.
 pub fn Problem.new(site: Site) -> Problem {
   claim result.stands_for(site)
   claim result.leaves_room_for(site.lot.min_stories)
 
   requirements = list_requirements(site.windows, site.rules)
-  gather(site.lot.max_stories, requirements, trace_site(site, requirements))
+  exposures = trace_site(site, requirements)
+  var order = List.filled_by(requirements.size, index => index)
+  order.sort_with((a, b) => exposures[a] < exposures[b])
+  gather(
+    site.lot.max_stories,
+    order.map(index => requirements[index]),
+    order.map(index => exposures[index]),
+  )
 }
 
 // The same problem, with the other requirements waived.

@@ -44,9 +44,9 @@ test "each rule that covers a window adds a demand, which has just that rule's r
   ]
 
   problem = Problem(three_cells_under(2, rules))
-  expect problem.requirements.map(requirement => requirement.rule) == [none, 1, 2]
-  expect problem.corridors.map(corridor => corridor.caps[0].cell) == [0, 1, 2, 2, 0, 1]
-  expect problem.demands.map(demand => (demand.end, demand.needed)) == [(3, 2), (4, 1), (6, 1)]
+  expect problem.requirements.map(requirement => requirement.rule) == [2, none, 1]
+  expect problem.corridors.map(corridor => corridor.caps[0].cell) == [0, 1, 0, 1, 2, 2]
+  expect problem.demands.map(demand => (demand.end, demand.needed)) == [(2, 1), (5, 2), (6, 1)]
 }
 
 expect Problem(three_cells(0)).corridors.is_empty()
