@@ -34,16 +34,11 @@ pub fn with_costs(
     or (result.stories.sum() > (old stories).sum() and is_full(problem, result.stories))
   claim result.costs.size == groups.size
 
-  at_risk = requirements_at_risk(problem)
-  loop {
-    trials = parallel.map(groups, group => {
-      if at_risk.any(requirement => group.has(requirement)) {
-        try_waiving(problem, stories, group, effort)
-      } else {
-        Trial { cost: Cost { if_waived: 0, alone: 0 }, restored: stories }
-      }
-    })
+  // The number of searches depends on the site's size, and never on what they happen to find.
+  claim try_each.calls.size <= 1
 
+  loop {
+    trials = try_each(problem, stories, groups, effort)
     if largest(trials.map(trial => trial.restored)) is some(best) and best.sum() > stories.sum() {
       stories = best
     } else {
@@ -54,11 +49,28 @@ pub fn with_costs(
 
 data Trial { cost: Cost, restored: List<Stories> }
 
+fn try_each(problem: Problem, stories: [Stories], groups: [Group], effort: Effort) -> List<Trial> {
+  claim result.size == groups.size
+  claim every trial in result {
+    trial.restored == stories or is_full(problem, trial.restored)
+  }
+
+  at_risk = requirements_at_risk(problem)
+  parallel.map(groups, group => {
+    if at_risk.any(requirement => group.has(requirement)) {
+      try_waiving(problem, stories, group, effort)
+    } else {
+      Trial { cost: Cost { if_waived: 0, alone: 0 }, restored: stories }
+    }
+  })
+}
+
 fn try_waiving(problem: Problem, stories: [Stories], group: Group, effort: Effort) -> Trial {
   claim result.restored == stories or is_full(problem, result.restored)
 
   // None of its searches stays short when more effort is asked for.
   claim before adapted_design(_, _, steps) { steps >= effort * repair_steps }
+  claim adapted_design.calls.size <= 3
 
   waived = search_again(problem.protecting(other => not group.has(other)), stories, effort)
   alone = search_again(problem.protecting(other => group.has(other)), stories, effort)
