@@ -52,4 +52,6 @@
   makes a window "already below".
 - Names change no height or cost, and twin windows get the same costs. Of the largest designs that
   are found, the one that's printed is the lower on the first cell where they differ.
+- Each window's and rule's costs are searched for once. If that turns up a larger design that keeps
+  every count, it's the one that's printed, and the costs are measured from it.
 - The tables of costs leave out the windows and rules that cost nothing. Ties keep the file's order.

@@ -272,9 +272,10 @@ to five stories. With two rules added, 1 of 3,000 missed its largest design by a
 1,000 had a cost that was off by up to 12. A miss can be far larger. On
 [a strip of ten cells](examples/strip.json), waiving window C is said to gain 16 m², which is 18
 stories short of the true 304 m² that `--effort 20` finds. On one lot of 400 cells, a full search
-raised the top seven waivers' gains by up to 15%. Use `--effort` for a figure that matters.
+raised the top seven waivers' gains by up to 16%. Use `--effort` for a figure that matters.
 
-On four cores, with two dates and samples of 10 minutes, 400 cells with 96 windows take about 4
+On four cores, with two dates and samples of 10 minutes, 400 cells with 96 windows take about 3
 seconds, and 1,600 cells with 300 windows take about a minute. The time grows faster than the number
-of samples: with samples of 1 minute, the 400 cells take about 3 minutes. Rules add to the time: two
-that covered every window made such lots take four to six times as long.
+of samples: with samples of 1 minute, the 400 cells take about a minute and a half. Rules add to the
+time: two that covered every window made such lots take about twice as long. To time the large lot,
+run `PROGRAM=tmp/main slow/large_lot.py`.

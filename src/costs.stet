@@ -22,7 +22,7 @@ pub data Cost {
 pub data Costed { stories: List<Stories>, costs: List<Cost> }
 
 // Searching without a group sometimes turns up a larger design that suits that group too. Then
-// the gain wasn't the group's fault, so that design is adopted and the costs are found again.
+// the gain wasn't the group's fault, so that design is adopted and the costs are measured from it.
 pub fn with_costs(
   problem: Problem,
   groups: [Group],
@@ -37,17 +37,25 @@ pub fn with_costs(
   // The number of searches depends on the site's size, and never on what they happen to find.
   claim try_each.calls.size <= 1
 
-  loop {
-    trials = try_each(problem, stories, groups, effort)
-    if largest(trials.map(trial => trial.restored)) is some(best) and best.sum() > stories.sum() {
-      stories = best
-    } else {
-      return Costed { stories, costs: trials.map(trial => trial.cost) }
-    }
+  trials = try_each(problem, stories, groups, effort)
+  if largest(trials.map(trial => trial.restored)) is some(best) and best.sum() > stories.sum() {
+    stories = best
   }
+
+  // An adopted design is allowed whatever is waived, and may be larger than a trial's own.
+  total = stories.sum()
+  limit = problem.max_stories.sum()
+  costs = trials.map(trial => Cost {
+    if_waived: max(trial.waived, total) - total,
+    alone: limit - max(trial.alone, total),
+  })
+
+  Costed { stories, costs }
 }
 
-data Trial { cost: Cost, restored: List<Stories> }
+// The most stories that were found without a group and with only that group, and what the first of
+// those designs became when the group was put back.
+data Trial { waived: Int, alone: Int, restored: List<Stories> }
 
 fn try_each(problem: Problem, stories: [Stories], groups: [Group], effort: Effort) -> List<Trial> {
   claim result.size == groups.size
@@ -60,7 +68,7 @@ fn try_each(problem: Problem, stories: [Stories], groups: [Group], effort: Effor
     if at_risk.any(requirement => group.has(requirement)) {
       try_waiving(problem, stories, group, effort)
     } else {
-      Trial { cost: Cost { if_waived: 0, alone: 0 }, restored: stories }
+      Trial { waived: stories.sum(), alone: problem.max_stories.sum(), restored: stories }
     }
   })
 }
@@ -74,12 +82,8 @@ fn try_waiving(problem: Problem, stories: [Stories], group: Group, effort: Effor
 
   waived = search_again(problem.protecting(other => not group.has(other)), stories, effort)
   alone = search_again(problem.protecting(other => group.has(other)), stories, effort)
-  cost = Cost {
-    if_waived: waived.sum() - stories.sum(),
-    alone: problem.max_stories.sum() - alone.sum(),
-  }
-
-  Trial { cost, restored: adapted_design(problem, waived, effort * repair_steps) }
+  restored = adapted_design(problem, waived, effort * repair_steps)
+  Trial { waived: waived.sum(), alone: alone.sum(), restored }
 }
 
 // A lone demand's best gap may be far from the design's, and its steps are cheap, so it gets more.
