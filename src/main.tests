@@ -829,3 +829,30 @@ test "the tables follow the site's order, and the heights and costs don't" with 
     expect run_command("-", input: back_street(true)) == CommandResult { stdout: backward }
   })
 }
+
+test "a refusal that a rounded cell size may have caused says so" with scenarios {
+  lot = [
+    `{"latitude": 40, "dates": ["2027-03-20"], "required_samples": 5,`,
+    `"lot": {"cell_size": 6.6666666, "story_height": 3, "max_stories": [[3, 3, 3]]},`,
+  ].join("\n")
+
+  next_door = lot
+    + `"buildings": [{"name": "Next door", "x": [20, 30], "y": [0, 10], "height": 9}],`
+    + `"windows": [{"name": "Parlor", "x": 10, "y": 20, "z": 1.5, "facing": 180}]}`
+  side = lot + `"windows": [{"name": "Side", "x": 20, "y": 3, "z": 1.5, "facing": 270}]}`
+
+  place = "on row 1, column 3 of the lot"
+  stands = "the building \"Next door\" stands {place}. "
+    + "Give that cell 0 stories if the building stays, or leave the building out"
+  inside = "the window \"Side\" would be inside the new building, {place}. "
+    + "Move the window, or give that cell 0 stories"
+  rounded = `. "cell_size" was rounded to 6.667, which may be the cause`
+  with_tool(() => {
+    expect run_command("-", input: next_door) == refused(stands + rounded)
+    expect run_command("-", input: side) == refused(inside + rounded)
+    expect run_command("-", input: next_door.replace("6.6666666", "6.667")) == refused(stands)
+    expect run_command("-", input: side.replace("6.6666666", "6.667")) == refused(inside)
+    expect run_command("-", input: next_door.replace("6.6666666", "6.666")).exit_code == 0
+    expect run_command("-", input: side.replace("6.6666666", "6.666")).exit_code == 0
+  })
+}
