@@ -416,3 +416,49 @@ test "a damaged file is read or refused, with no panic" (position: u16, new_byte
   if new_byte is some(byte) { source[index] = byte } else { source.truncate(index) }
   _ = parse(source) catch e { expect not e.reason.is_empty() }
 }
+
+// The lot's width and height are whole numbers, which its cells and stories may not divide. The
+// neighbor and the windows are exactly on its edges, or else well inside.
+test "a refusal for overlapping the lot names just the sizes that were rounded" (seed: Int) {
+  var rng = random.new(seed)
+  for _ in 0..50 {
+    (width, columns) = (rng.between(8, 40), rng.between(1, 7))
+    (height, stories) = (rng.between(8, 40), rng.between(1, 7))
+    lot = LotEntry {
+      cell_size: F64(width) / F64(columns),
+      story_height: F64(height) / F64(stories),
+      max_stories: [List.filled(columns, Stories(stories))],
+    }
+
+    overlap = rng.below(2)
+    (x, z) = (F64(width - overlap), F64(height - overlap))
+    neighbor = BuildingEntry { name: "Next door", x: (x, 50.0), y: (0.0, 1.0), height: 9.0 }
+    away = WindowEntry { name: "W", x: 0.0, y: 60.0, z: 0.0, facing: none, required_samples: 1 }
+    on_lot = verdict(lot, [neighbor], away)
+    in_wall = verdict(lot, [], WindowEntry { ..away, x, y: 0.5 })
+    in_roof = verdict(lot, [], WindowEntry { ..away, x: 0.5, y: 0.5, z })
+    for reason in [on_lot, in_wall, in_roof] {
+      if reason == "accepted" {
+        expect overlap == 0
+        continue
+      }
+
+      expect overlap == 1 or reason.ends_with("which may be the cause")
+      expect size_named(reason, "cell_size") == rounded_share(width, columns)
+      expect size_named(reason, "story_height")
+        == if reason.starts_with("the window") { rounded_share(height, stories) } else { none }
+    }
+  }
+}
+
+// A length over a count, in thousandths, or none if that needs no rounding.
+fn rounded_share(length: Int, count: Int) -> Int? {
+  if 1000 * length % count == 0 { none } else { (2000 * length + count) / (2 * count) }
+}
+
+// What a refusal says that a field was rounded to, in thousandths.
+fn size_named(reason: Str, field: Str) -> Int? {
+  (_, rest) = reason.cut_text("\"{field}\" was rounded to ")
+  word = try (try rest).words().first()
+  (1000.0 * try word.trim_suffix(",").to_float()).round().to_int()
+}
