@@ -43,6 +43,9 @@
 - A ray that touches a wall or a corner is blocked. One that just touches the edge of a roof isn't.
 - Lengths are rounded to a thousandth of the unit. They go up to 1,000,000, as do the lot's width,
   depth and height, so that the geometry can be exact.
+- If `cell_size` was rounded, a refusal of a building on the lot or a window inside the new building
+  gives the rounded size, and says that it may be the cause. The second does so for `story_height`
+  too.
 - A site is refused if a window is inside an existing building or shut in between boxes that touch,
   if a building stands on a cell that may be built on, if a date or a window's name is repeated, if
   the hours are shorter than one sample, or if it has a field that isn't known.

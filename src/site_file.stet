@@ -179,7 +179,7 @@ pub fn parse(source: [u8]) -> Site {
 
   rules = file.rules.map(entry => read_rule(entry, sky, samples, window_names))
   lot = read_lot(file.lot)
-  buildings = file.buildings.map(entry => read_building(entry, lot))
+  buildings = file.buildings.map(entry => read_building(entry, file, lot))
   windows = file.windows.map(entry => read_window(entry, file, buildings, lot, rules))
   site = Site {
     unit: file.unit,
@@ -315,7 +315,7 @@ fn read_least_heights(rows: [List<LeastHeight>], lot: Lot) -> List<Stories> {
 }
 
 // If a building that's to be torn down counted as existing, its shadow would excuse the new one's.
-fn read_building(entry: BuildingEntry, lot: Lot) -> Block {
+fn read_building(entry: BuildingEntry, file: SiteFile, lot: Lot) -> Block {
   claim if succeeds { leaves_room(result, lot) }
 
   block = entry.block()
@@ -323,6 +323,7 @@ fn read_building(entry: BuildingEntry, lot: Lot) -> Block {
     if stories > 0 and block.footprint.overlaps(lot.footprint(cell)) {
       place = cell_name(lot, cell)
       advice = "Give that cell 0 stories if the building stays, or leave the building out"
+        + rounding_note("cell_size", file.lot.cell_size)
       fail InvalidSite { reason: "the building \"{entry.name}\" stands on {place}. {advice}" }
     }
   }
@@ -358,6 +359,8 @@ fn read_window(
   if enclosing(lot.blocks(lot.max_stories), position).min() is some(cell) {
     place = cell_name(lot, cell)
     advice = "Move the window, or give that cell 0 stories"
+      + rounding_note("cell_size", file.lot.cell_size)
+      + rounding_note("story_height", file.lot.story_height)
     fail InvalidSite { reason: "{subject} would be inside the new building, on {place}. {advice}" }
   }
 
@@ -379,6 +382,17 @@ fn read_window(
   }
 
   window
+}
+
+// A sentence to add to a refusal, or nothing if the size needed no rounding. The error adds up over
+// the cells or stories, so the lot may reach further than it does by the planner's figures.
+fn rounding_note(field: Str, size: Extent) -> Text {
+  rounded = F64(steps(size)) / F64(steps_per_unit)
+  if rounded == size {
+    ""
+  } else {
+    ". \"{field}\" was rounded to {rounded}, which may be the cause"
+  }
 }
 
 fn cell_name(lot: Lot, cell: Size) -> Text {
