@@ -1,11 +1,5 @@
 # Notes
 
-## Open questions about the spec
-- What should happen when the least heights alone would take sun that a window is owed? The ticket
-  for `min_stories` doesn't say, and no design could keep both them and rules 1 and 2 below. For now
-  the site is refused with exit code 1. The message names `min_stories`, the first such window, and
-  the rule, unless its plain count is short.
-
 ## Rules that must always hold
 1. My window keeps at least its plain count of sunny samples, if it has one. Under each rule that
    covers it, it also keeps that rule's count of that rule's samples. Sun at other times never makes
