@@ -267,9 +267,9 @@ some, and with least heights.
 
 **Not guaranteed, on a lot of any size:** a larger design may exist, and the costs are estimates
 from shorter searches. A waiver may gain more or less than is shown, and a window alone may take
-less. Of 1,000 small, tall lots, all got their largest design, and 2 had a cost that was off by up
-to five stories. With two rules added, 1 of 3,000 missed its largest design by a story, and 7 of
-1,000 had a cost that was off by up to 12. A miss can be far larger. On
+less. Of 1,000 small, tall lots, all got their largest design, and so did all of 2,400 with two
+rules added. The costs were exact on 200 without rules, and of 200 with them, 2 had a cost that was
+off by up to two stories. A miss can be far larger. On
 [a strip of ten cells](examples/strip.json), waiving window C is said to gain 16 m², which is 18
 stories short of the true 304 m² that `--effort 20` finds. On one lot of 400 cells, a full search
 raised the top seven waivers' gains by up to 16%. Use `--effort` for a figure that matters.

@@ -94,7 +94,7 @@ test "under a real sun too, no design is larger than the one that's found" (seed
   expect largest_design(problem, 1).sum() == sunlit_sites.largest_total(problem)
 }
 
-// The search can miss, on about one such site in 3,000. The next test has one.
+// The search can miss, though it didn't on any of the first 2,400 such sites.
 test "nor is any larger under a real sun with rules" (seed: Int) {
   set_time_limit(120s)
   problem = Problem(ruled_sunlit_site(seed))
@@ -113,7 +113,7 @@ test "nor is any larger under a real sun with least heights" {
     == sunlit_sites.largest_total_from(Problem(ruled_sunlit_site(seed)), site.lot.min_stories)
 }
 
-test "where the default misses a story under rules, more effort finds it" {
+test "where a search can miss a story under rules, more effort finds it" {
   problem = Problem(ruled_sunlit_site(1176))
   expect largest_design(problem, 2).sum() == sunlit_sites.largest_total(problem)
 }
