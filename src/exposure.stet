@@ -4,12 +4,11 @@ part proofs/exposure
 
 import parallel
 import ./geometry { Block, Footprint, Ray, clearance_is_exact, passes_through }
+import ./quota { Quota }
 import ./requirement { Requirement }
-import ./site {
-  Lot, Rule, SampleCount, Site, Stories, Window, fits_lot, is_counted, is_within_limits,
-}
+import ./site { Lot, Rule, Site, Stories, Window, fits_lot, is_counted, is_within_limits }
 import ./sun { Sample }
-import ./sunshine { is_sunny, spare_samples, sun_before, sunny_samples }
+import ./sunshine { is_sunny, spare_samples, sun_before }
 
 // While a ray is open, this cell can have at most this many stories.
 pub data Cap { cell: Size, stories: Stories }
@@ -70,26 +69,12 @@ pub fn trace_site(site: Site, requirements: [Requirement]) -> List<Exposure> {
   trace_quotas(site.lot, quotas)
 }
 
-// A window, its sunny samples that count toward one requirement, and how many of them it's owed.
-data Quota { window: Window, sunny: List<Sample>, required: SampleCount }
-
 fn quotas_today(site: Site, requirements: [Requirement]) -> List<Quota> {
   proved require every requirement in requirements { requirement.applies(site.windows, site.rules) }
   claim result.size == requirements.size
-  claim every index, quota in result { quota.stands_for(site, requirements[index]) }
+  claim every index, quota in result { quota.stands_for(site, requirements[index], site.samples) }
 
-  parallel.map(requirements, requirement => quota_today(site, requirement))
-}
-
-fn quota_today(site: Site, requirement: Requirement) -> Quota {
-  proved require requirement.applies(site.windows, site.rules)
-  claim result.stands_for(site, requirement)
-
-  window = site.windows[requirement.window]
-  sunny = sunny_samples(window, site.samples, site.buildings)
-  position = requirement.rule else return Quota { window, sunny, required: window.required else 0 }
-  rule = site.rules[position]
-  Quota { window, sunny: sunny.filter(sample => rule.counts(sample)), required: rule.required }
+  parallel.map(requirements, requirement => Quota(site, requirement, site.samples))
 }
 
 // It's given only each window's sunny samples, so a ray that an existing building blocks can't

@@ -2,6 +2,7 @@
 // the sun between them.
 import parallel
 import ./geometry { Block }
+import ./quota { Quota }
 import ./requirement { Requirement, list_requirements }
 import ./site { Site, Stories, is_counted, is_within_limits }
 import ./sun { Sample }
@@ -84,23 +85,10 @@ fn warning_for(site: Site, requirement: Requirement, new_building: [Block]) -> W
     warning.requirement == requirement and warning.is_true(site, new_building)
   }
 
-  window = site.windows[requirement.window]
-  plain_count = window.required else 0
-  count = if requirement.rule is some(rule) { site.rules[rule].required } else { plain_count }
-  today = trace_today(site, requirement)
+  Quota { window, sunny, required } = Quota(site, requirement, site.minutes)
 
   // A count may be too large to multiply.
-  due = min(min(count, today.size) * site.sample_minutes, today.size)
-  left = sunny_samples(window, today, new_building).size
+  due = min(min(required, sunny.size) * site.sample_minutes, sunny.size)
+  left = sunny_samples(window, sunny, new_building).size
   if 4 * left < 3 * due { Warning { requirement, due, left } } else { none }
-}
-
-fn trace_today(site: Site, requirement: Requirement) -> List<Sample> {
-  proved require requirement.applies(site.windows, site.rules)
-  claim result == minutes_today(site, requirement)
-
-  sunny = sunny_samples(site.windows[requirement.window], site.minutes, site.buildings)
-  position = requirement.rule else return sunny
-  rule = site.rules[position]
-  sunny.filter(minute => rule.counts(minute))
 }

@@ -13,20 +13,6 @@ spec fn keeps_enough(quota: Quota, blocks: [Block]) -> Bool {
   kept >= min(quota.required, quota.sunny.size)
 }
 
-spec fn Quota.faces_its_sun(self) -> Bool {
-  every sample in @sunny { is_sunny(@window, sample, []) }
-}
-
-spec fn Quota.stands_for(self, site: Site, requirement: Requirement) -> Bool {
-  require requirement.applies(site.windows, site.rules)
-
-  if @window != site.windows[requirement.window] { return false }
-  today = sun_before(site, @window)
-  position = requirement.rule else return @sunny == today and @required == (@window.required else 0)
-  rule = site.rules[position]
-  @sunny == today.filter(sample => is_counted(rule, sample)) and @required == rule.required
-}
-
 spec fn are_cells_of(footprints: [Footprint], lot: Lot) -> Bool {
   footprints.size == lot.max_stories.size
     and every cell, footprint in footprints { footprint == lot.footprint(cell) }
@@ -134,7 +120,8 @@ proof fn stopped_rays_never_count(rays: [List<Cap>], lot: Lot) {
 proof fn quotas_decide(site: Site, requirements: [Requirement], quotas: [Quota]) {
   require quotas.size == requirements.size
   require every index, requirement in requirements {
-    requirement.applies(site.windows, site.rules) and quotas[index].stands_for(site, requirement)
+    requirement.applies(site.windows, site.rules)
+      and quotas[index].stands_for(site, requirement, site.samples)
   }
 
   claim every index, requirement in requirements {
@@ -147,7 +134,8 @@ proof fn quotas_decide(site: Site, requirements: [Requirement], quotas: [Quota])
 }
 
 proof fn enough_means_kept(site: Site, requirement: Requirement, quota: Quota) {
-  require requirement.applies(site.windows, site.rules), quota.stands_for(site, requirement)
+  require requirement.applies(site.windows, site.rules),
+    quota.stands_for(site, requirement, site.samples)
   claim every blocks: [Block] {
     keeps_enough(quota, blocks) == requirement.is_kept(site, blocks)
   } by {
