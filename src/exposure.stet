@@ -8,7 +8,7 @@ import ./quota { Quota }
 import ./requirement { Requirement }
 import ./site { Lot, Rule, Site, Stories, Window, fits_lot, is_counted, is_within_limits }
 import ./sun { Sample }
-import ./sunshine { is_sunny, spare_samples, sun_before }
+import ./sunshine { is_sunny, keeps_requirement, spare_samples, sun_before }
 
 // While a ray is open, this cell can have at most this many stories.
 pub data Cap { cell: Size, stories: Stories }
@@ -59,7 +59,8 @@ pub fn trace_site(site: Site, requirements: [Requirement]) -> List<Exposure> {
   claim every stories: List<Stories> {
     if fits_lot(site.lot, stories) {
       every index, requirement in requirements {
-        result[index].is_met(stories) == requirement.is_kept(site, site.lot.blocks(stories))
+        result[index].is_met(stories)
+          == keeps_requirement(site, requirement, site.lot.blocks(stories))
       }
     }
   }

@@ -3,13 +3,10 @@
 import parallel
 import ./geometry { Block }
 import ./quota { Quota }
-import ./requirement { Requirement, list_requirements }
+import ./requirement { Requirement, Shortfall, list_requirements }
 import ./site { Site, Stories, is_counted, is_within_limits }
 import ./sun { Sample }
 import ./sunshine { is_sunny, sunny_samples }
-
-// A count that's left with less than three quarters of its minutes.
-pub data Warning { requirement: Requirement, due: Size, left: Size }
 
 // The minutes that count toward a requirement with only the existing buildings.
 spec fn minutes_today(site: Site, requirement: Requirement) -> [Sample] {
@@ -48,18 +45,18 @@ spec fn is_short(site: Site, requirement: Requirement, new_building: [Block]) ->
     and 4 * minutes_left(site, requirement, new_building) < 3 * minutes_due(site, requirement)
 }
 
-spec fn Warning.is_true(self, site: Site, new_building: [Block]) -> Bool {
+spec fn is_true_warning(site: Site, warning: Shortfall, new_building: [Block]) -> Bool {
   opaque
-  is_short(site, @requirement, new_building)
-    and @due == minutes_due(site, @requirement)
-    and @left == minutes_left(site, @requirement, new_building)
+  is_short(site, warning.requirement, new_building)
+    and warning.due == minutes_due(site, warning.requirement)
+    and warning.left == minutes_left(site, warning.requirement, new_building)
 }
 
 // Whether there's a warning for every count that's left under three quarters of its minutes and for
 // no other, and each has the true figures.
-pub spec fn are_warnings_for(site: Site, new_building: [Block], warnings: [Warning]) -> Bool {
+pub spec fn are_warnings_for(site: Site, new_building: [Block], warnings: [Shortfall]) -> Bool {
   opaque
-  (every warning in warnings { warning.is_true(site, new_building) })
+  (every warning in warnings { is_true_warning(site, warning, new_building) })
     and every requirement: Requirement {
       if is_short(site, requirement, new_building) {
         any warning in warnings { warning.requirement == requirement }
@@ -67,8 +64,9 @@ pub spec fn are_warnings_for(site: Site, new_building: [Block], warnings: [Warni
     }
 }
 
-// They go by window, with its plain count before its rules.
-pub fn find_warnings(site: Site, stories: [Stories]) -> List<Warning> {
+// The counts that are left with less than three quarters of their minutes. They go by window, with
+// its plain count before its rules.
+pub fn find_warnings(site: Site, stories: [Stories]) -> List<Shortfall> {
   proved require is_within_limits(site.lot, stories)
   claim are_warnings_for(site, site.lot.blocks(stories), result)
 
@@ -78,11 +76,11 @@ pub fn find_warnings(site: Site, stories: [Stories]) -> List<Warning> {
   found.filter_map(warning => warning)
 }
 
-fn warning_for(site: Site, requirement: Requirement, new_building: [Block]) -> Warning? {
+fn warning_for(site: Site, requirement: Requirement, new_building: [Block]) -> Shortfall? {
   proved require requirement.applies(site.windows, site.rules)
   claim (result is not none) == is_short(site, requirement, new_building)
   claim if result is some(warning) {
-    warning.requirement == requirement and warning.is_true(site, new_building)
+    warning.requirement == requirement and is_true_warning(site, warning, new_building)
   }
 
   Quota { window, sunny, required } = Quota(site, requirement, site.minutes)
@@ -90,5 +88,5 @@ fn warning_for(site: Site, requirement: Requirement, new_building: [Block]) -> W
   // A count may be too large to multiply.
   due = min(min(required, sunny.size) * site.sample_minutes, sunny.size)
   left = sunny_samples(window, sunny, new_building).size
-  if 4 * left < 3 * due { Warning { requirement, due, left } } else { none }
+  if 4 * left < 3 * due { Shortfall { requirement, due, left } } else { none }
 }

@@ -12,12 +12,12 @@ test "on cells of 1 m, the December example warns that the parlor loses most of 
   site.lot = Lot { ..lot(40, max_stories), cell_size: 1000, story_height: 3000 }
 
   parlor = Requirement { window: 1, rule: 0 }
-  expect Study(site, 1).warnings.has(Warning { requirement: parlor, due: 120, left: 33 })
+  expect Study(site, 1).warnings.has(Shortfall { requirement: parlor, due: 120, left: 33 })
 }
 
 test "a window that has sun only between the samples is due those minutes" {
   site = Site { ..three_cells(1), samples: [], minutes: three_cells(1).samples }
   expect find_warnings(site, [1, 4, 2]).is_empty()
   expect find_warnings(site, [5, 4, 2])
-    == [Warning { requirement: Requirement { window: 0, rule: none }, due: 3, left: 2 }]
+    == [Shortfall { requirement: Requirement { window: 0, rule: none }, due: 3, left: 2 }]
 }

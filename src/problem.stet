@@ -4,6 +4,7 @@ part proofs/problem
 import ./exposure { Cap, Exposure, are_well_formed, clears_caps, fits_under, trace_site }
 import ./requirement { Requirement, are_all_of, list_requirements }
 import ./site { Site, Stories, fits_lot }
+import ./sunshine { keeps_requirement }
 
 // The space that a ray needs above the lot. It has a cap for each cell that could block the ray,
 // in the cells' order. Its owner is the position of the demand that it counts toward.
@@ -45,7 +46,7 @@ pub spec fn Problem.stands_for(self, site: Site) -> Bool {
     and are_all_of(@requirements, site.windows, site.rules)
     and every stories: List<Stories> {
       not fits_lot(site.lot, stories) or every index, requirement in @requirements {
-        @is_met(index, stories) == requirement.is_kept(site, site.lot.blocks(stories))
+        @is_met(index, stories) == keeps_requirement(site, requirement, site.lot.blocks(stories))
       }
     }
 }

@@ -3,7 +3,7 @@ import time { Date }
 import unicode { Align, format_table }
 import ./costs { Cost }
 import ./geometry { steps_per_unit }
-import ./minutes { Warning }
+import ./requirement { Shortfall }
 import ./site { Length, Lot, SampleCount, Site, Stories, Window }
 import ./study { Study }
 import ./sun { Sample }
@@ -120,10 +120,10 @@ fn rules_section(site: Site, sunshine: [Sunshine]) -> Text {
   "Sunshine under each rule\n" + format_table(rows, [:left, :left, :right, :right, :right])
 }
 
-fn warnings_section(site: Site, warnings: [Warning]) -> Text {
+fn warnings_section(site: Site, warnings: [Shortfall]) -> Text {
   var rows: List<List<Text>> = [["Window", "Rule", "Minutes due", "Minutes left"]]
   for warning in warnings {
-    Warning { requirement, due, left } = warning
+    Shortfall { requirement, due, left } = warning
     rule: Text = if requirement.rule is some(position) { site.rules[position].name } else { "-" }
     rows.push([site.windows[requirement.window].name, rule, "{due}", "{left}"])
   }

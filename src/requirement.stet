@@ -1,27 +1,19 @@
 // Lists the counts that a design has to keep, so that the search can treat them all alike.
-import ./geometry { Block }
-import ./site { Rule, Site, Window, is_covered }
-import ./sunshine { keeps_plain_count, keeps_rule }
+import ./site { Rule, Window, is_covered }
 
 // A window's part in a rule, or else its plain count. Both are positions in the site's lists. For a
 // window with no plain count, the second kind asks for nothing.
 pub data Requirement { window: Size, rule: Size? }
+
+// A requirement that a design leaves short, with the sun that's due to it and the sun that's left.
+// Both are in samples, or in minutes if it's a warning.
+pub data Shortfall { requirement: Requirement, due: Size, left: Size }
 
 pub spec fn Requirement.applies(self, windows: [Window], rules: [Rule]) -> Bool {
   @window < windows.size
     and if @rule is some(rule) {
       rule < rules.size and is_covered(rules[rule], windows[@window])
     }
-}
-
-pub spec fn Requirement.is_kept(self, site: Site, new_building: [Block]) -> Bool {
-  opaque
-
-  require @applies(site.windows, site.rules)
-
-  window = site.windows[@window]
-  rule = @rule else return keeps_plain_count(site, window, new_building)
-  keeps_rule(site, site.rules[rule], window, new_building)
 }
 
 pub spec fn are_all_of(requirements: [Requirement], windows: [Window], rules: [Rule]) -> Bool {

@@ -12,6 +12,7 @@ import ./site {
 }
 import ./sun { Bearing, Facing, Hours, Latitude, Sample, SampleMinutes, Sky }
 import ./sunshine { first_shortfall, is_feasible }
+import ./requirement { Shortfall }
 
 pub data InvalidSite { reason: Text }
 
@@ -205,10 +206,11 @@ fn check_least_heights(site: Site) {
   // An empty lot darkens nobody, so there's no need to trace it.
   if site.lot.min_stories.all(count => count == 0) { return }
 
-  short = first_shortfall(site, site.lot.min_stories) else return
-  under_rule = if short.rule is some(name) { " under the rule \"{name}\"" } else { "" }
-  owed = short.owed.with_noun("sunny sample", "sunny samples")
-  loss = "leave the window \"{short.window}\" {short.left} of the {owed} that it must keep"
+  Shortfall { requirement, due, left } = first_shortfall(site, site.lot.min_stories) else return
+  window = site.windows[requirement.window].name
+  owed = due.with_noun("sunny sample", "sunny samples")
+  loss = "leave the window \"{window}\" {left} of the {owed} that it must keep"
+  under_rule = requirement.rule.map(rule => " under the rule \"{site.rules[rule].name}\"") else ""
   fail InvalidSite { reason: "\"min_stories\" alone would {loss}{under_rule}" }
 }
 

@@ -4,9 +4,9 @@ part proofs/study
 import ./costs { Cost, with_costs }
 import ./exposure { only_sunny_rays_are_traced }
 import ./geometry { Block, passes_through }
-import ./minutes { Warning, are_warnings_for, find_warnings }
+import ./minutes { are_warnings_for, find_warnings }
 import ./problem { Problem }
-import ./requirement { list_groups, list_requirements }
+import ./requirement { Shortfall, list_groups, list_requirements }
 import ./search { Effort }
 import ./site {
   Lot, Rule, Site, Stories, Window, fits_lot, is_counted, is_covered, is_within_limits,
@@ -19,7 +19,7 @@ import ./top_up { is_full, is_stuck }
 
 pub data Study {
   design: Verified,
-  warnings: List<Warning>,
+  warnings: List<Shortfall>,
   window_costs: List<Cost>,
   rule_costs: List<Cost>,
 }

@@ -2,6 +2,7 @@
 // of how designs are found, so a mistake in the search can't hide a dark window.
 import parallel
 import ./geometry { Block, Ray, passes_through }
+import ./requirement { Requirement, Shortfall }
 import ./site {
   Rule, SampleCount, Site, Stories, Window, fits_lot, is_counted, is_covered, is_no_taller,
   is_within_limits,
@@ -13,10 +14,6 @@ pub data Sunshine { before: List<Sample>, after: List<Sample> }
 
 // A design that keeps the rules, with the sunshine at each window. Only `verify` can make one.
 pub type Verified { pub readonly stories: List<Stories>, pub readonly sunshine: List<Sunshine> }
-
-// A count that a design doesn't keep: a window's part in a rule, or else its plain count. It names
-// both, and gives the sunny samples that the window is owed and those that it's left.
-pub data Shortfall { window: Text, rule: Text?, owed: Size, left: Size }
 
 pub spec fn is_sunny(window: Window, sample: Sample, blocks: [Block]) -> Bool {
   opaque
@@ -50,6 +47,16 @@ pub spec fn keeps_rule(site: Site, rule: Rule, window: Window, new_building: [Bl
   before = sun_before(site, window).count(sample => is_counted(rule, sample))
   after = sun_after(site, window, new_building).count(sample => is_counted(rule, sample))
   is_enough(rule.required, before, after)
+}
+
+pub spec fn keeps_requirement(site: Site, requirement: Requirement, new_building: [Block]) -> Bool {
+  opaque
+
+  require requirement.applies(site.windows, site.rules)
+
+  window = site.windows[requirement.window]
+  rule = requirement.rule else return keeps_plain_count(site, window, new_building)
+  keeps_rule(site, site.rules[rule], window, new_building)
 }
 
 pub spec fn is_protected(site: Site, window: Window, new_building: [Block]) -> Bool {
@@ -99,29 +106,32 @@ fn loses_too_many(required: SampleCount, before: Size, after: Size) -> Bool {
   before - after > spare_samples(required, before)
 }
 
-fn Sunshine.shortfall(self, window: Window, rules: [Rule]) -> Shortfall? {
-  claim every site: Site {
-    every new_building: [Block] {
-      is_own =
-        @before == sun_before(site, window) and @after == sun_after(site, window, new_building)
-      if is_own and rules == site.rules {
-        (result is none) == is_protected(site, window, new_building)
-      }
+// The first count that this sunshine doesn't keep, for the window at this position.
+fn Sunshine.shortfall(self, site: Site, index: Size) -> Shortfall? {
+  require index < site.windows.size
+  claim every new_building: [Block] {
+    own = site.windows[index]
+    if @before == sun_before(site, own) and @after == sun_after(site, own, new_building) {
+      (result is none) == is_protected(site, own, new_building)
     }
   }
 
+  window = site.windows[index]
   if window.required is some(required) and loses_too_many(required, @before.size, @after.size) {
-    owed = min(required, @before.size)
-    return Shortfall { window: window.name, rule: none, owed, left: @after.size }
+    requirement = Requirement { window: index, rule: none }
+    return Shortfall { requirement, due: min(required, @before.size), left: @after.size }
   }
 
-  broken = try rules.first_where(rule => {
-    rule.covers(window)
-      and loses_too_many(rule.required, rule.count_in(@before), rule.count_in(@after))
-  })
+  for position, rule in site.rules {
+    if not rule.covers(window) { continue }
+    (before, after) = (rule.count_in(@before), rule.count_in(@after))
+    if loses_too_many(rule.required, before, after) {
+      requirement = Requirement { window: index, rule: position }
+      return Shortfall { requirement, due: min(rule.required, before), left: after }
+    }
+  }
 
-  owed = min(broken.required, broken.count_in(@before))
-  Shortfall { window: window.name, rule: broken.name, owed, left: broken.count_in(@after) }
+  none
 }
 
 fn measure(site: Site, window: Window, new_building: [Block]) -> Sunshine {
@@ -140,10 +150,8 @@ pub fn first_shortfall(site: Site, stories: [Stories]) -> Shortfall? {
     == every window in site.windows { is_protected(site, window, site.lot.blocks(stories)) }
 
   new_building = site.lot.blocks(stories)
-  for window in site.windows {
-    if measure(site, window, new_building).shortfall(window, site.rules) is some(found) {
-      return found
-    }
+  for index, window in site.windows {
+    if measure(site, window, new_building).shortfall(site, index) is some(found) { return found }
   }
 
   none
@@ -189,7 +197,7 @@ pub fn verify(site: Site, stories: [Stories]) -> Verified? {
   new_building = site.lot.blocks(stories)
   sunshine = parallel.map(site.windows, window => measure(site, window, new_building))
   for index, window in site.windows {
-    if sunshine[index].shortfall(window, site.rules) is not none { return none }
+    if sunshine[index].shortfall(site, index) is not none { return none }
   }
 
   Verified { stories, sunshine }

@@ -69,14 +69,12 @@ test "a shortfall names the plain count before a rule, and owes no more than the
   ]
 
   site = three_cells_under(2, rules)
-  name = site.windows[0].name
+  (plain, winter) = (Requirement { window: 0, rule: none }, Requirement { window: 0, rule: 1 })
   expect first_shortfall(site, [5, 4, 2]) is none
-  expect first_shortfall(site, [5, 5, 5])
-    == Shortfall { window: name, rule: none, owed: 2, left: 0 }
-  expect first_shortfall(site, [1, 4, 3])
-    == Shortfall { window: name, rule: "Winter", owed: 1, left: 0 }
+  expect first_shortfall(site, [5, 5, 5]) == Shortfall { requirement: plain, due: 2, left: 0 }
+  expect first_shortfall(site, [1, 4, 3]) == Shortfall { requirement: winter, due: 1, left: 0 }
   expect first_shortfall(three_cells(9), [1, 4, 3])
-    == Shortfall { window: name, rule: none, owed: 3, left: 2 }
+    == Shortfall { requirement: plain, due: 3, left: 2 }
 }
 
 test "the sun has to be in front of a window's wall" {
@@ -100,7 +98,7 @@ test "any design is judged and measured as the model has it" (seed: Int, pick: u
   design = designs[Int(pick) % designs.size]
   neighbors = model.neighbors(site)
   darkened = neighbors.find_where(neighbor => not neighbor.accepts(design))
-  expect first_shortfall(site, design)?.window == darkened.map(index => site.windows[index].name)
+  expect first_shortfall(site, design)?.requirement.window == darkened
 
   verified = verify(site, design)
   expect (verified is not none) == model.keeps_the_rules(site, design)

@@ -126,7 +126,7 @@ proof fn quotas_decide(site: Site, requirements: [Requirement], quotas: [Quota])
 
   claim every index, requirement in requirements {
     every blocks: [Block] {
-      keeps_enough(quotas[index], blocks) == requirement.is_kept(site, blocks)
+      keeps_enough(quotas[index], blocks) == keeps_requirement(site, requirement, blocks)
     }
   } by {
     enough_means_kept(site, requirement, quotas[index])
@@ -137,7 +137,7 @@ proof fn enough_means_kept(site: Site, requirement: Requirement, quota: Quota) {
   require requirement.applies(site.windows, site.rules),
     quota.stands_for(site, requirement, site.samples)
   claim every blocks: [Block] {
-    keeps_enough(quota, blocks) == requirement.is_kept(site, blocks)
+    keeps_enough(quota, blocks) == keeps_requirement(site, requirement, blocks)
   } by {
     today = sun_before(site, quota.window)
     filter_is(today, sample => is_sunny(quota.window, sample, blocks))
