@@ -102,56 +102,47 @@ pub fn sunny_samples(window: Window, samples: [Sample], blocks: [Block]) -> List
 // How many sunny samples a window that has this many today may lose.
 pub fn spare_samples(required: SampleCount, sunny: Size) -> Size { max(sunny - required, 0) }
 
-fn loses_too_many(required: SampleCount, before: Size, after: Size) -> Bool {
-  before - after > spare_samples(required, before)
+fn check_count(requirement: Requirement, required: SampleCount, before: Size, after: Size) {
+  if before - after > spare_samples(required, before) {
+    fail Shortfall { requirement, due: min(required, before), left: after }
+  }
 }
 
-// The first count that this sunshine doesn't keep, for the window at this position.
-fn Sunshine.shortfall(self, site: Site, index: Size) -> Shortfall? {
+// Measures the window at this position, and fails with the first of its counts that isn't kept.
+fn checked_sunshine(site: Site, index: Size, new_building: [Block]) -> Sunshine {
   require index < site.windows.size
-  claim every new_building: [Block] {
-    own = site.windows[index]
-    if @before == sun_before(site, own) and @after == sun_after(site, own, new_building) {
-      (result is none) == is_protected(site, own, new_building)
-    }
+  claim succeeds == is_protected(site, site.windows[index], new_building)
+  claim if succeeds {
+    result.before == sun_before(site, site.windows[index])
+      and result.after == sun_after(site, site.windows[index], new_building)
   }
 
   window = site.windows[index]
-  if window.required is some(required) and loses_too_many(required, @before.size, @after.size) {
-    requirement = Requirement { window: index, rule: none }
-    return Shortfall { requirement, due: min(required, @before.size), left: @after.size }
+  before = sunny_samples(window, site.samples, site.buildings)
+  after = sunny_samples(window, before, new_building)
+  if window.required is some(required) {
+    check_count(Requirement { window: index, rule: none }, required, before.size, after.size)
   }
 
   for position, rule in site.rules {
     if not rule.covers(window) { continue }
-    (before, after) = (rule.count_in(@before), rule.count_in(@after))
-    if loses_too_many(rule.required, before, after) {
-      requirement = Requirement { window: index, rule: position }
-      return Shortfall { requirement, due: min(rule.required, before), left: after }
-    }
+    requirement = Requirement { window: index, rule: position }
+    check_count(requirement, rule.required, rule.count_in(before), rule.count_in(after))
   }
 
-  none
-}
-
-fn measure(site: Site, window: Window, new_building: [Block]) -> Sunshine {
-  claim result.before == sun_before(site, window)
-  claim result.after == sun_after(site, window, new_building)
-
-  before = sunny_samples(window, site.samples, site.buildings)
-  after = sunny_samples(window, before, new_building)
   Sunshine { before, after }
 }
 
 // The first count that these heights don't keep, in the order of the windows and then of the rules.
+// It takes one window at a time, so that it can stop there.
 pub fn first_shortfall(site: Site, stories: [Stories]) -> Shortfall? {
   proved require is_within_limits(site.lot, stories)
   claim (result is none)
     == every window in site.windows { is_protected(site, window, site.lot.blocks(stories)) }
 
   new_building = site.lot.blocks(stories)
-  for index, window in site.windows {
-    if measure(site, window, new_building).shortfall(site, index) is some(found) { return found }
+  for index in 0..site.windows.size {
+    _ = checked_sunshine(site, index, new_building) catch shortfall { return shortfall }
   }
 
   none
@@ -195,9 +186,10 @@ pub fn verify(site: Site, stories: [Stories]) -> Verified? {
   if not is_no_taller(stories, site.lot.max_stories) { return none }
 
   new_building = site.lot.blocks(stories)
-  sunshine = parallel.map(site.windows, window => measure(site, window, new_building))
-  for index, window in site.windows {
-    if sunshine[index].shortfall(site, index) is not none { return none }
+  sunshine = parallel.filled_by(site.windows.size, index => {
+    checked_sunshine(site, index, new_building)
+  }) catch _ {
+    return none
   }
 
   Verified { stories, sunshine }
