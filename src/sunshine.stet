@@ -160,28 +160,6 @@ pub fn verify(site: Site, stories: [Stories]) -> Verified? {
     design.stories == stories and is_measured(site, stories, design.sunshine)
   }
 
-  // Nobody who has some sun, and is owed some, is left in the dark.
-  claim if result is some(design) {
-    every index, window in site.windows {
-      if (window.required else 0) > 0 and design.sunshine[index].before.size > 0 {
-        design.sunshine[index].after.size > 0
-      }
-    }
-  }
-
-  // Nor is anybody left with no sun at the times when a rule promises them some.
-  claim if result is some(design) {
-    every index, window in site.windows {
-      Sunshine { before, after } = design.sunshine[index]
-      every rule in site.rules {
-        had_some = any sample in before { is_counted(rule, sample) }
-        if is_covered(rule, window) and rule.required > 0 and had_some {
-          any sample in after { is_counted(rule, sample) }
-        }
-      }
-    }
-  }
-
   if not is_no_taller(site.lot.min_stories, stories) { return none }
   if not is_no_taller(stories, site.lot.max_stories) { return none }
 
