@@ -8,6 +8,8 @@ part proofs/geometry
 pub const steps_per_unit = 1000
 pub const max_length = 1_000_000 * steps_per_unit
 
+pub fn in_units(steps: Int) -> F64 { F64(steps) / F64(steps_per_unit) }
+
 // The length of a Direction, which sets how finely it can point.
 pub const direction_scale = 1_000_000
 

@@ -2,7 +2,7 @@
 import time { Date }
 import unicode { Align, format_table }
 import ./costs { Cost }
-import ./geometry { steps_per_unit }
+import ./geometry { in_units }
 import ./requirement { Shortfall }
 import ./site { Length, Lot, SampleCount, Site, Stories, Window }
 import ./study { Study }
@@ -157,11 +157,9 @@ fn costs_section(site: Site, subject: Subject, costs: [Cost]) -> Text {
 
 // The floor area of this many stories of one cell each.
 fn area(site: Site, stories: Int) -> Text {
-  side = F64(site.lot.cell_size) / F64(steps_per_unit)
+  side = in_units(site.lot.cell_size)
   number = (F64(stories) * side * side).to_fixed(2).without_trailing_zeros().with_commas()
   "{number} {site.unit.name}²"
 }
 
-fn length(site: Site, steps: Length) -> Text {
-  "{F64(steps) / F64(steps_per_unit)} {site.unit.name}"
-}
+fn length(site: Site, steps: Length) -> Text { "{in_units(steps)} {site.unit.name}" }

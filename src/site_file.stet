@@ -3,16 +3,16 @@
 import json { Json }
 import time { Date }
 import ./geometry {
-  Block, Footprint, Point, Span, enclosing, enclosing_ahead, is_in_the_open, is_open_ahead,
-  steps_per_unit,
+  Block, Footprint, Point, Span, enclosing, enclosing_ahead, in_units, is_in_the_open,
+  is_open_ahead, steps_per_unit,
 }
+import ./requirement { Shortfall }
 import ./site {
   Lot, Rule, SampleCount, Site, Stories, Unit, Window, is_counted, is_covered, is_in_range,
   is_within_limits,
 }
 import ./sun { Bearing, Facing, Hours, Latitude, Sample, SampleMinutes, Sky }
 import ./sunshine { first_shortfall, is_feasible }
-import ./requirement { Shortfall }
 
 pub data InvalidSite { reason: Text }
 
@@ -389,7 +389,7 @@ fn read_window(
 // A sentence to add to a refusal, or nothing if the size needed no rounding. The error adds up over
 // the cells or stories, so the lot may reach further than it does by the planner's figures.
 fn rounding_note(field: Str, size: Extent) -> Text {
-  rounded = F64(steps(size)) / F64(steps_per_unit)
+  rounded = in_units(steps(size))
   if rounded == size {
     ""
   } else {
