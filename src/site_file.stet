@@ -284,29 +284,37 @@ fn read_lot(entry: LotEntry) -> Lot {
     fail InvalidSite { reason: "the lot must be at most 1,000,000 wide, deep and high" }
   }
 
-  min_stories = List.filled(max_stories.size, Stories(0))
-  lot = Lot { cell_size, story_height, columns, min_stories, max_stories }
-  rows = entry.min_stories else return lot
-  Lot { ..lot, min_stories: read_least_heights(rows, lot) }
-}
-
-fn read_least_heights(rows: [List<LeastHeight>], lot: Lot) -> List<Stories> {
-  claim if succeeds {
-    result.size == lot.max_stories.size
-      and every cell, count in result { count == rows[cell / lot.columns][cell % lot.columns] }
+  min_stories = if entry.min_stories is some(rows) {
+    read_least_heights(rows, columns, max_stories)
+  } else {
+    List.filled(max_stories.size, Stories(0))
   }
 
-  if rows.size != lot.rows() or rows.any(row => row.size != lot.columns) {
+  Lot { cell_size, story_height, columns, min_stories, max_stories }
+}
+
+fn read_least_heights(
+  rows: [List<LeastHeight>],
+  columns: Size,
+  max_stories: [Stories],
+) -> List<Stories> {
+  require columns > 0
+  claim if succeeds {
+    result.size == max_stories.size
+      and every cell, count in result { count == rows[cell / columns][cell % columns] }
+  }
+
+  if rows.size != max_stories.size / columns or rows.any(row => row.size != columns) {
     fail InvalidSite {
       reason: `"min_stories" must have the same rows and columns as "max_stories"`,
     }
   }
 
-  List.filled_by(lot.max_stories.size, cell => {
-    least = rows[cell / lot.columns][cell % lot.columns]
-    limit = lot.max_stories[cell]
+  List.filled_by(max_stories.size, cell => {
+    least = rows[cell / columns][cell % columns]
+    limit = max_stories[cell]
     if least > limit {
-      place = cell_name(lot, cell)
+      place = cell_name(cell, columns)
       fail InvalidSite {
         reason: "\"min_stories\" is {least} at {place}, above its limit of {limit}",
       }
@@ -323,7 +331,7 @@ fn read_building(entry: BuildingEntry, file: SiteFile, lot: Lot) -> Block {
   block = entry.block()
   for cell, stories in lot.max_stories {
     if stories > 0 and block.footprint.overlaps(lot.footprint(cell)) {
-      place = cell_name(lot, cell)
+      place = cell_name(cell, lot.columns)
       advice = "Give that cell 0 stories if the building stays, or leave the building out"
         + rounding_note("cell_size", file.lot.cell_size)
       fail InvalidSite { reason: "the building \"{entry.name}\" stands on {place}. {advice}" }
@@ -359,7 +367,7 @@ fn read_window(
   }
 
   if enclosing(lot.blocks(lot.max_stories), position).min() is some(cell) {
-    place = cell_name(lot, cell)
+    place = cell_name(cell, lot.columns)
     advice = "Move the window, or give that cell 0 stories"
       + rounding_note("cell_size", file.lot.cell_size)
       + rounding_note("story_height", file.lot.story_height)
@@ -397,8 +405,8 @@ fn rounding_note(field: Str, size: Extent) -> Text {
   }
 }
 
-fn cell_name(lot: Lot, cell: Size) -> Text {
-  "row {cell / lot.columns + 1}, column {cell % lot.columns + 1} of the lot"
+fn cell_name(cell: Size, columns: Size) -> Text {
+  "row {cell / columns + 1}, column {cell % columns + 1} of the lot"
 }
 
 fn SiteFile.names_of(self, buildings: [Size]) -> Text {
