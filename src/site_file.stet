@@ -145,39 +145,12 @@ pub fn parse(source: [u8]) -> Site {
   // Some building has both its least heights and every window's sun.
   claim if succeeds { is_feasible(result) }
 
-  file = json.decode_strict<SiteFile>(source) catch e { fail InvalidSite { reason: "{e}" } }
-  if first_repeat(file.dates) is some(date) {
-    fail InvalidSite { reason: "the date {date} is listed twice" }
-  }
-
+  // Of several mistakes, the one that's refused is the first that these steps come to.
+  file = decode(source)
+  check_no_repeats(file)
+  sky = read_sky(file)
+  samples = take_samples(sky)
   window_names: List<Text> = file.windows.map(window => window.name)
-  if first_repeat(window_names) is some(name) {
-    fail InvalidSite { reason: "two windows are named \"{name}\"" }
-  }
-
-  if first_repeat(file.rules.map(rule => rule.name)) is some(name) {
-    fail InvalidSite { reason: "two rules are named \"{name}\"" }
-  }
-
-  if file.hours is some(hours) and hours.length() < 1m * file.sample_minutes {
-    fail InvalidSite { reason: "the hours are too short for one sample" }
-  }
-
-  sky = Sky {
-    latitude: file.latitude,
-    grid_bearing: file.grid_bearing,
-    dates: file.dates,
-    sample_minutes: file.sample_minutes,
-    hours: file.hours,
-  }
-
-  samples = sky.samples()
-  if samples.is_empty() and sky.has_daylight() {
-    fail InvalidSite {
-      reason: `the sun is down at every sample. Check "hours" and "sample_minutes"`,
-    }
-  }
-
   rules = file.rules.map(entry => read_rule(entry, sky, samples, window_names))
   lot = read_lot(file.lot)
   buildings = file.buildings.map(entry => read_building(entry, file, lot))
@@ -196,6 +169,45 @@ pub fn parse(source: [u8]) -> Site {
 
   check_least_heights(site)
   site
+}
+
+fn decode(source: [u8]) -> SiteFile {
+  json.decode_strict<SiteFile>(source) catch e { fail InvalidSite { reason: "{e}" } }
+}
+
+fn check_no_repeats(file: SiteFile) {
+  if first_repeat(file.dates) is some(date) {
+    fail InvalidSite { reason: "the date {date} is listed twice" }
+  }
+
+  if first_repeat(file.windows.map(window => window.name)) is some(name) {
+    fail InvalidSite { reason: "two windows are named \"{name}\"" }
+  }
+
+  if first_repeat(file.rules.map(rule => rule.name)) is some(name) {
+    fail InvalidSite { reason: "two rules are named \"{name}\"" }
+  }
+}
+
+fn read_sky(file: SiteFile) -> Sky {
+  SiteFile { latitude, grid_bearing, dates, sample_minutes, hours, .. } = file
+  if hours is some(given) and given.length() < 1m * sample_minutes {
+    fail InvalidSite { reason: "the hours are too short for one sample" }
+  }
+
+  Sky { latitude, grid_bearing, dates, sample_minutes, hours }
+}
+
+// There may only be none if every date is in a polar night.
+fn take_samples(sky: Sky) -> List<Sample> {
+  samples = sky.samples()
+  if samples.is_empty() and sky.has_daylight() {
+    fail InvalidSite {
+      reason: `the sun is down at every sample. Check "hours" and "sample_minutes"`,
+    }
+  }
+
+  samples
 }
 
 // A taller building only takes more sun, so if the least heights darken a window, every design
