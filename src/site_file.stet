@@ -16,6 +16,11 @@ import ./sunshine { first_shortfall, is_feasible }
 
 pub data InvalidSite { reason: Text }
 
+// Joins the sentences that are there.
+fn InvalidSite.saying(sentences: [Text?]) -> InvalidSite {
+  InvalidSite { reason: sentences.filter_map(sentence => sentence).join(". ") }
+}
+
 type Offset = F64 where -1e6 <= it <= 1e6, "must be from -1,000,000 to 1,000,000"
 type Elevation = F64 where 0.0 <= it <= 1e6, "must be from 0 to 1,000,000"
 type Extent = F64 where 0.001 <= it <= 1e6, "must be from 0.001 to 1,000,000"
@@ -152,13 +157,12 @@ pub fn parse(source: [u8]) -> Site {
   samples = take_samples(sky)
   window_names: List<Text> = file.windows.map(window => window.name)
   rules = file.rules.map(entry => read_rule(entry, sky, samples, window_names))
-  lot = read_lot(file.lot)
-  buildings = file.buildings.map(entry => read_building(entry, file, lot))
-  windows = file.windows.map(entry => read_window(entry, file, buildings, lot, rules))
+  plan = read_plan(file.lot, file.buildings)
+  windows = file.windows.map(entry => read_window(entry, file.required_samples, plan, rules))
   site = Site {
     unit: file.unit,
-    lot,
-    buildings,
+    lot: plan.lot,
+    buildings: plan.buildings,
     windows,
     rules,
     dates: sky.dates,
@@ -336,93 +340,130 @@ fn read_least_heights(
   })
 }
 
-// If a building that's to be torn down counted as existing, its shadow would excuse the new one's.
-fn read_building(entry: BuildingEntry, file: SiteFile, lot: Lot) -> Block {
-  claim if succeeds { leaves_room(result, lot) }
-
-  block = entry.block()
-  for cell, stories in lot.max_stories {
-    if stories > 0 and block.footprint.overlaps(lot.footprint(cell)) {
-      place = cell_name(cell, lot.columns)
-      advice = "Give that cell 0 stories if the building stays, or leave the building out"
-        + rounding_note("cell_size", file.lot.cell_size)
-      fail InvalidSite { reason: "the building \"{entry.name}\" stands on {place}. {advice}" }
-    }
-  }
-
-  block
+// The lot and the buildings around it, with what a refusal has to say about them.
+data Plan {
+  lot: Lot,
+  buildings: List<Block>,
+  building_names: List<Text>,
+  cell_size_note: Text?,
+  story_height_note: Text?,
 }
 
-// A window that's inside a building, or faces into one, would have little or no sun to protect.
-// One that's inside the lot is taken for a slip, which would leave the real window unprotected.
-fn read_window(
-  entry: WindowEntry,
-  file: SiteFile,
-  buildings: [Block],
-  lot: Lot,
-  rules: [Rule],
-) -> Window {
+fn read_plan(lot: LotEntry, buildings: [BuildingEntry]) -> Plan {
   claim if succeeds {
-    is_in_the_open(result.position, buildings)
-      and faces_out(result, buildings)
-      and has_a_count(result, rules)
-      and result.name == entry.name
-      and is_in_the_open(result.position, lot.blocks(lot.max_stories))
+    every building in result.buildings { leaves_room(building, result.lot) }
   }
 
-  subject = "the window \"{entry.name}\""
-  position = Point { x: steps(entry.x), y: steps(entry.y), z: steps(entry.z) }
-  around = enclosing(buildings, position)
-  if not around.is_empty() {
-    wall = if around.size == 1 { "the wall" } else { "an outside wall" }
-    fail InvalidSite { reason: "{subject} is inside {file.names_of(around)}. Put it on {wall}" }
+  plan = Plan {
+    lot: read_lot(lot),
+    buildings: buildings.map(building => building.block()),
+    building_names: buildings.map(building => building.name),
+    cell_size_note: rounding_note("cell_size", lot.cell_size),
+    story_height_note: rounding_note("story_height", lot.story_height),
   }
 
-  if enclosing(lot.blocks(lot.max_stories), position).min() is some(cell) {
-    place = cell_name(cell, lot.columns)
-    advice = "Move the window, or give that cell 0 stories"
-      + rounding_note("cell_size", file.lot.cell_size)
-      + rounding_note("story_height", file.lot.story_height)
-    fail InvalidSite { reason: "{subject} would be inside the new building, on {place}. {advice}" }
+  for index, building in plan.buildings {
+    plan.check_leaves_room(building, plan.building_names[index])
   }
 
-  facing = entry.facing.map(Facing.new)
-  if facing is some(front) {
-    ahead = enclosing_ahead(buildings, position, front.heading)
-    if not ahead.is_empty() {
-      advice = `"facing" is in degrees clockwise from the top of the plan`
-      fail InvalidSite { reason: "{subject} faces into {file.names_of(ahead)}. {advice}" }
+  plan
+}
+
+// If a building that's to be torn down counted as existing, its shadow would excuse the new one's.
+fn Plan.check_leaves_room(self, building: Block, name: Str) {
+  claim succeeds == leaves_room(building, @lot)
+
+  for cell, stories in @lot.max_stories {
+    if stories > 0 and building.footprint.overlaps(@lot.footprint(cell)) {
+      fail InvalidSite.saying([
+        "the building \"{name}\" stands on {cell_name(cell, @lot.columns)}",
+        "Give that cell 0 stories if the building stays, or leave the building out",
+        @cell_size_note,
+      ])
     }
   }
+}
 
-  required = entry.required_samples else file.required_samples
-  window = Window { name: entry.name, position, facing, required }
-  if required is none and not rules.any(rule => rule.covers(window)) {
-    or_rule = if rules.is_empty() { "" } else { ", or a rule that covers it" }
-    advice = `"required_samples", its own or the site's`
-    fail InvalidSite { reason: "{subject} needs {advice}{or_rule}" }
+fn read_window(entry: WindowEntry, site_count: SampleCount?, plan: Plan, rules: [Rule]) -> Window {
+  claim if succeeds {
+    is_in_the_open(result.position, plan.buildings)
+      and faces_out(result, plan.buildings)
+      and has_a_count(result, rules)
+      and result.name == entry.name
+      and is_in_the_open(result.position, plan.lot.blocks(plan.lot.max_stories))
   }
 
+  window = Window {
+    name: entry.name,
+    position: Point { x: steps(entry.x), y: steps(entry.y), z: steps(entry.z) },
+    facing: entry.facing.map(Facing.new),
+    required: entry.required_samples else site_count,
+  }
+
+  plan.check_outside_buildings(window)
+  plan.check_outside_new_building(window)
+  plan.check_faces_out(window)
+  check_has_a_count(window, rules)
   window
 }
 
-// A sentence to add to a refusal, or nothing if the size needed no rounding. The error adds up over
-// the cells or stories, so the lot may reach further than it does by the planner's figures.
-fn rounding_note(field: Str, size: Extent) -> Text {
+// A window that's inside a building would have no sun to protect.
+fn Plan.check_outside_buildings(self, window: Window) {
+  around = enclosing(@buildings, window.position)
+  if around.is_empty() { return }
+
+  fail InvalidSite.saying([
+    "the window \"{window.name}\" is inside {@names_of(around)}",
+    if around.size == 1 { "Put it on the wall" } else { "Put it on an outside wall" },
+  ])
+}
+
+// A window that's inside the lot is taken for a slip, which would leave the real one unprotected.
+fn Plan.check_outside_new_building(self, window: Window) {
+  cell = enclosing(@lot.blocks(@lot.max_stories), window.position).min() else return
+  place = cell_name(cell, @lot.columns)
+  fail InvalidSite.saying([
+    "the window \"{window.name}\" would be inside the new building, on {place}",
+    "Move the window, or give that cell 0 stories",
+    @cell_size_note,
+    @story_height_note,
+  ])
+}
+
+// A window that faces into a building would have little or no sun to protect.
+fn Plan.check_faces_out(self, window: Window) {
+  facing = window.facing else return
+  ahead = enclosing_ahead(@buildings, window.position, facing.heading)
+  if ahead.is_empty() { return }
+
+  fail InvalidSite.saying([
+    "the window \"{window.name}\" faces into {@names_of(ahead)}",
+    `"facing" is in degrees clockwise from the top of the plan`,
+  ])
+}
+
+fn check_has_a_count(window: Window, rules: [Rule]) {
+  if window.required is not none or rules.any(rule => rule.covers(window)) { return }
+
+  count = `"required_samples", its own or the site's`
+  or_rule = if rules.is_empty() { "" } else { ", or a rule that covers it" }
+  fail InvalidSite { reason: "the window \"{window.name}\" needs {count}{or_rule}" }
+}
+
+fn Plan.names_of(self, buildings: [Size]) -> Text {
+  buildings.map(index => "\"{@building_names[index]}\"").join(" and ")
+}
+
+// A sentence for a refusal, or none if the size needed no rounding. The error adds up over the
+// cells or stories, so the lot may reach further than it does by the planner's figures.
+fn rounding_note(field: Str, size: Extent) -> Text? {
   rounded = in_units(steps(size))
-  if rounded == size {
-    ""
-  } else {
-    ". \"{field}\" was rounded to {rounded}, which may be the cause"
-  }
+  if rounded == size { return none }
+  "\"{field}\" was rounded to {rounded}, which may be the cause"
 }
 
 fn cell_name(cell: Size, columns: Size) -> Text {
   "row {cell / columns + 1}, column {cell % columns + 1} of the lot"
-}
-
-fn SiteFile.names_of(self, buildings: [Size]) -> Text {
-  buildings.map(index => "\"{@buildings[index].name}\"").join(" and ")
 }
 
 fn BuildingEntry.block(self) -> Block {
