@@ -1,5 +1,7 @@
 // Reads the planner's JSON file, and refuses the mistakes that would quietly leave a home
 // unprotected.
+part site_file/lot, site_file/plan, site_file/rules, site_file/sky
+
 import json { Json }
 import time { Date }
 import ./geometry {
@@ -80,15 +82,6 @@ spec fn leaves_room(building: Block, lot: Lot) -> Bool {
   every cell, limit in lot.max_stories {
     limit == 0 or not building.footprint.overlaps(lot.footprint(cell))
   }
-}
-
-// Whether each cell's least height is the one in its row and column of this grid.
-spec fn are_least_heights_of(rows: [List<LeastHeight>], lot: Lot) -> Bool {
-  rows.size == lot.rows()
-    and (every row in rows { row.size == lot.columns })
-    and every cell, count in lot.min_stories {
-      count == rows[cell / lot.columns][cell % lot.columns]
-    }
 }
 
 spec fn faces_out(window: Window, buildings: [Block]) -> Bool {
@@ -192,285 +185,6 @@ fn check_no_repeats(file: SiteFile) {
     fail InvalidSite { reason: "two rules are named \"{name}\"" }
   }
 }
-
-fn read_sky(file: SiteFile) -> Sky {
-  SiteFile { latitude, grid_bearing, dates, sample_minutes, hours, .. } = file
-  if hours is some(given) and given.length() < 1m * sample_minutes {
-    fail InvalidSite { reason: "the hours are too short for one sample" }
-  }
-
-  Sky { latitude, grid_bearing, dates, sample_minutes, hours }
-}
-
-// There may only be none if every date is in a polar night.
-fn take_samples(sky: Sky) -> List<Sample> {
-  samples = sky.samples()
-  if samples.is_empty() and sky.has_daylight() {
-    fail InvalidSite {
-      reason: `the sun is down at every sample. Check "hours" and "sample_minutes"`,
-    }
-  }
-
-  samples
-}
-
-// A taller building only takes more sun, so if the least heights darken a window, every design
-// does.
-fn check_least_heights(site: Site) {
-  claim succeeds == is_feasible(site)
-
-  // An empty lot darkens nobody, so there's no need to trace it.
-  if site.lot.min_stories.all(count => count == 0) { return }
-
-  Shortfall { requirement, due, left } = first_shortfall(site, site.lot.min_stories) else return
-  window = site.windows[requirement.window].name
-  owed = due.with_noun("sunny sample", "sunny samples")
-  loss = "leave the window \"{window}\" {left} of the {owed} that it must keep"
-  under_rule = requirement.rule.map(rule => " under the rule \"{site.rules[rule].name}\"") else ""
-  fail InvalidSite { reason: "\"min_stories\" alone would {loss}{under_rule}" }
-}
-
-fn read_rule(entry: RuleEntry, sky: Sky, samples: [Sample], window_names: [Text]) -> Rule {
-  claim if succeeds {
-    result.name == entry.name and picks_from_site(result, sky.dates, window_names)
-  }
-
-  // It's only left with nothing to count if the sun doesn't rise on any of its dates.
-  claim if succeeds {
-    (any sample in samples { is_counted(result, sample) })
-      or not Sky { ..sky, dates: result.dates else sky.dates }.has_daylight()
-  }
-
-  RuleEntry { name, required_samples, dates, hours, windows } = entry
-  subject = "the rule \"{name}\""
-  if dates is some(listed) { check_list(subject, "dates", listed, sky.dates) }
-  if windows is some(listed) { check_list(subject, "windows", listed, window_names) }
-  if hours is some(own) and sky.hours is some(all) and (own.from < all.from or all.to < own.to) {
-    fail InvalidSite { reason: "{subject} has hours that reach outside the site's" }
-  }
-
-  rule = Rule { name, required: required_samples, dates, hours, windows }
-  if rule.count_in(samples) == 0 and Sky { ..sky, dates: dates else sky.dates }.has_daylight() {
-    advice = "A sample is taken in the middle of its period"
-    fail InvalidSite { reason: "{subject} counts no sample with the sun up. {advice}" }
-  }
-
-  rule
-}
-
-fn check_list<T: Key + Copy + Shown>(subject: Str, field: Str, listed: [T], known: [T]) {
-  claim succeeds == picks_from(listed, known)
-
-  if listed.is_empty() {
-    fail InvalidSite { reason: "{subject} lists no {field}. Leave \"{field}\" out to mean all" }
-  }
-
-  if first_repeat(listed) is some(item) {
-    fail InvalidSite { reason: "{subject} lists \"{item}\" twice" }
-  }
-
-  if listed.first_where(item => not known.has(item)) is some(item) {
-    fail InvalidSite { reason: "{subject} lists \"{item}\", which isn't one of the site's {field}" }
-  }
-}
-
-fn read_lot(entry: LotEntry) -> Lot {
-  // Each limit goes to the cell in the row and column where the planner wrote it.
-  claim if succeeds {
-    result.max_stories.size == entry.max_stories.size * result.columns
-      and every row, limits in entry.max_stories {
-        result.max_stories[row * result.columns..(row + 1) * result.columns] == limits
-      }
-  }
-
-  // So does each least height, and they're all 0 if she wrote none.
-  claim if succeeds {
-    if entry.min_stories is some(rows) {
-      are_least_heights_of(rows, result)
-    } else {
-      every count in result.min_stories { count == 0 }
-    }
-  }
-
-  cell_size = steps(entry.cell_size)
-  story_height = steps(entry.story_height)
-  columns = entry.max_stories[0].size
-  max_stories = entry.max_stories.flat_map(row => row)
-  if not is_in_range(cell_size, story_height, columns, max_stories) {
-    fail InvalidSite { reason: "the lot must be at most 1,000,000 wide, deep and high" }
-  }
-
-  min_stories = if entry.min_stories is some(rows) {
-    read_least_heights(rows, columns, max_stories)
-  } else {
-    List.filled(max_stories.size, Stories(0))
-  }
-
-  Lot { cell_size, story_height, columns, min_stories, max_stories }
-}
-
-fn read_least_heights(
-  rows: [List<LeastHeight>],
-  columns: Size,
-  max_stories: [Stories],
-) -> List<Stories> {
-  require columns > 0
-  claim if succeeds {
-    result.size == max_stories.size
-      and every cell, count in result { count == rows[cell / columns][cell % columns] }
-  }
-
-  if rows.size != max_stories.size / columns or rows.any(row => row.size != columns) {
-    fail InvalidSite {
-      reason: `"min_stories" must have the same rows and columns as "max_stories"`,
-    }
-  }
-
-  List.filled_by(max_stories.size, cell => {
-    least = rows[cell / columns][cell % columns]
-    limit = max_stories[cell]
-    if least > limit {
-      place = cell_name(cell, columns)
-      fail InvalidSite {
-        reason: "\"min_stories\" is {least} at {place}, above its limit of {limit}",
-      }
-    }
-
-    Stories(least)
-  })
-}
-
-// The lot and the buildings around it, with what a refusal has to say about them.
-data Plan {
-  lot: Lot,
-  buildings: List<Block>,
-  building_names: List<Text>,
-  cell_size_note: Text?,
-  story_height_note: Text?,
-}
-
-fn read_plan(lot: LotEntry, buildings: [BuildingEntry]) -> Plan {
-  claim if succeeds {
-    every building in result.buildings { leaves_room(building, result.lot) }
-  }
-
-  plan = Plan {
-    lot: read_lot(lot),
-    buildings: buildings.map(building => building.block()),
-    building_names: buildings.map(building => building.name),
-    cell_size_note: rounding_note("cell_size", lot.cell_size),
-    story_height_note: rounding_note("story_height", lot.story_height),
-  }
-
-  for index, building in plan.buildings {
-    plan.check_leaves_room(building, plan.building_names[index])
-  }
-
-  plan
-}
-
-// If a building that's to be torn down counted as existing, its shadow would excuse the new one's.
-fn Plan.check_leaves_room(self, building: Block, name: Str) {
-  claim succeeds == leaves_room(building, @lot)
-
-  for cell, stories in @lot.max_stories {
-    if stories > 0 and building.footprint.overlaps(@lot.footprint(cell)) {
-      fail InvalidSite.saying([
-        "the building \"{name}\" stands on {cell_name(cell, @lot.columns)}",
-        "Give that cell 0 stories if the building stays, or leave the building out",
-        @cell_size_note,
-      ])
-    }
-  }
-}
-
-fn read_window(entry: WindowEntry, site_count: SampleCount?, plan: Plan, rules: [Rule]) -> Window {
-  claim if succeeds {
-    is_in_the_open(result.position, plan.buildings)
-      and faces_out(result, plan.buildings)
-      and has_a_count(result, rules)
-      and result.name == entry.name
-      and is_in_the_open(result.position, plan.lot.blocks(plan.lot.max_stories))
-  }
-
-  window = Window {
-    name: entry.name,
-    position: Point { x: steps(entry.x), y: steps(entry.y), z: steps(entry.z) },
-    facing: entry.facing.map(Facing.new),
-    required: entry.required_samples else site_count,
-  }
-
-  plan.check_outside_buildings(window)
-  plan.check_outside_new_building(window)
-  plan.check_faces_out(window)
-  check_has_a_count(window, rules)
-  window
-}
-
-// A window that's inside a building would have no sun to protect.
-fn Plan.check_outside_buildings(self, window: Window) {
-  around = enclosing(@buildings, window.position)
-  if around.is_empty() { return }
-
-  fail InvalidSite.saying([
-    "the window \"{window.name}\" is inside {@names_of(around)}",
-    if around.size == 1 { "Put it on the wall" } else { "Put it on an outside wall" },
-  ])
-}
-
-// A window that's inside the lot is taken for a slip, which would leave the real one unprotected.
-fn Plan.check_outside_new_building(self, window: Window) {
-  cell = enclosing(@lot.blocks(@lot.max_stories), window.position).min() else return
-  place = cell_name(cell, @lot.columns)
-  fail InvalidSite.saying([
-    "the window \"{window.name}\" would be inside the new building, on {place}",
-    "Move the window, or give that cell 0 stories",
-    @cell_size_note,
-    @story_height_note,
-  ])
-}
-
-// A window that faces into a building would have little or no sun to protect.
-fn Plan.check_faces_out(self, window: Window) {
-  facing = window.facing else return
-  ahead = enclosing_ahead(@buildings, window.position, facing.heading)
-  if ahead.is_empty() { return }
-
-  fail InvalidSite.saying([
-    "the window \"{window.name}\" faces into {@names_of(ahead)}",
-    `"facing" is in degrees clockwise from the top of the plan`,
-  ])
-}
-
-fn check_has_a_count(window: Window, rules: [Rule]) {
-  if window.required is not none or rules.any(rule => rule.covers(window)) { return }
-
-  count = `"required_samples", its own or the site's`
-  or_rule = if rules.is_empty() { "" } else { ", or a rule that covers it" }
-  fail InvalidSite { reason: "the window \"{window.name}\" needs {count}{or_rule}" }
-}
-
-fn Plan.names_of(self, buildings: [Size]) -> Text {
-  buildings.map(index => "\"{@building_names[index]}\"").join(" and ")
-}
-
-// A sentence for a refusal, or none if the size needed no rounding. The error adds up over the
-// cells or stories, so the lot may reach further than it does by the planner's figures.
-fn rounding_note(field: Str, size: Extent) -> Text? {
-  rounded = in_units(steps(size))
-  if rounded == size { return none }
-  "\"{field}\" was rounded to {rounded}, which may be the cause"
-}
-
-fn cell_name(cell: Size, columns: Size) -> Text {
-  "row {cell / columns + 1}, column {cell % columns + 1} of the lot"
-}
-
-fn BuildingEntry.block(self) -> Block {
-  Block { footprint: Footprint { x: span(@x), y: span(@y) }, height: steps(@height) }
-}
-
-fn span(interval: Interval) -> Span { Span { low: steps(interval.0), high: steps(interval.1) } }
 
 fn steps(length: Offset) -> Int {
   (length * F64(steps_per_unit)).round().to_int() else panic("an Offset is finite")
