@@ -1,5 +1,6 @@
 import random { Rng }
 import ./sample_sites { equinox, on_the_hour }
+import ./site_text { edited, with_min_stories, with_rules }
 
 const valid = [
   `{"latitude": 40, "dates": ["2027-03-20"], "hours": {"from": "09:00", "to": "15:00"},`,
@@ -10,13 +11,14 @@ const valid = [
   `{"name": "B", "x": 5, "y": 25, "z": 9, "required_samples": 2}]}`,
 ].join("\n")
 
-// Why the file is refused after this edit.
-fn refusal(before: Str, after: Str) -> Text {
-  require valid.contains(before)
-
-  _ = parse(valid.replace(before, after)) catch e { return e.reason }
+// Why a file is refused, or else "accepted".
+fn verdict(source: [u8]) -> Text {
+  _ = parse(source) catch e { return e.reason }
   "accepted"
 }
+
+// Why the valid file is refused after this edit.
+fn refusal(before: Str, after: Str) -> Text { verdict(edited(valid, before, after)) }
 
 test "a site is read in thousandths of its unit" {
   site = parse(valid)
@@ -49,7 +51,7 @@ test "a site is read in thousandths of its unit" {
 
 test "the grid's bearing turns the sun" {
   expect parse(valid).samples.all(sample => sample.toward.y < 0)
-  turned = parse(valid.replace(`"latitude"`, `"grid_bearing": 180, "latitude"`))
+  turned = parse(edited(valid, `"latitude"`, `"grid_bearing": 180, "latitude"`))
   expect turned.samples.all(sample => sample.toward.y > 0)
 }
 
@@ -76,17 +78,13 @@ test "the lot has to be a rectangle whose lengths are in range" {
   expect refusal(`[6, 7]`, `[6, 312501]`) == too_large
 }
 
-fn with_min_stories(grid: Str) -> Text {
-  valid.replace(`"max_stories"`, "\"min_stories\": {grid}, \"max_stories\"")
-}
-
-fn least_refusal(grid: Str) -> Text { refusal(valid, with_min_stories(grid)) }
+fn least_refusal(grid: Str) -> Text { verdict(with_min_stories(valid, grid)) }
 
 test "least heights are read in reading order, and may equal the limits" {
-  expect parse(with_min_stories("[[1, 0], [2, 3]]")).lot.min_stories == [1, 0, 2, 3]
-  expect parse(with_min_stories("[[0, 0], [0, 0]]")) == parse(valid)
+  expect parse(with_min_stories(valid, "[[1, 0], [2, 3]]")).lot.min_stories == [1, 0, 2, 3]
+  expect parse(with_min_stories(valid, "[[0, 0], [0, 0]]")) == parse(valid)
 
-  undemanding = with_min_stories("[[4, 0], [6, 7]]").replace(`: 8,`, `: 0,`)
+  undemanding = with_min_stories(edited(valid, `: 8,`, `: 0,`), "[[4, 0], [6, 7]]")
   expect parse(undemanding).lot.min_stories == [4, 0, 6, 7]
 }
 
@@ -143,7 +141,8 @@ test "the samples can't all miss the daylight" {
 }
 
 test "a polar night is no mistake" {
-  expect parse(valid.replace("40", "80").replace("03-20", "12-21")).samples.is_empty()
+  arctic = edited(valid, `"latitude": 40`, `"latitude": 80`)
+  expect parse(edited(arctic, "03-20", "12-21")).samples.is_empty()
 }
 
 test "a site is refused exactly when the sun rises and no sample sees it" (seed: Int) {
@@ -155,10 +154,8 @@ test "a site is refused exactly when the sun rises and no sample sees it" (seed:
     end = rng.between(start + 1, 23)
     hours = Hours { from: on_the_hour(start), to: on_the_hour(end) }
     sample_minutes = rng.between(1, 60 * (end - start))
-    source = valid
-      .replace("40", "{latitude}, \"sample_minutes\": {sample_minutes}")
-      .replace("2027-03-20", "{dates[0]}\", \"{dates[1]}")
-      .replace(`"09:00", "to": "15:00"`, "\"{hours.from}\", \"to\": \"{hours.to}\"")
+    file = json.decode<SiteFile>(valid)
+    source = json.encode(SiteFile { ..file, latitude: F64(latitude), dates, hours, sample_minutes })
 
     sky = Sky { latitude: F64(latitude), grid_bearing: 0.0, dates, sample_minutes, hours }
     noons = Sky { ..sky, sample_minutes: 24 * 60, hours: none }
@@ -186,8 +183,8 @@ test "a window can't be in the seam between two boxes of one building" {
     == `the window "A" is inside "Porch" and "Flats". Put it on an outside wall`
 
   // It's in the open at the porch's roof, or in the corner beside it.
-  expect refusal(`"height": 9}`, porch.replace(`3}`, `1.5}`)) == "accepted"
-  expect refusal(`"height": 9}`, porch.replace("[4, 6]", each("[4, 5]", "[5, 6]"))) == "accepted"
+  expect refusal(`"height": 9}`, edited(porch, `3}`, `1.5}`)) == "accepted"
+  expect refusal(`"height": 9}`, edited(porch, "[4, 6]", each("[4, 5]", "[5, 6]"))) == "accepted"
 }
 
 // Walls are at whole numbers, so that they often meet each other and the windows.
@@ -206,10 +203,9 @@ fn drawn_window(edit rng: Rng, left: Int, facing: Bearing?) -> WindowEntry {
   WindowEntry { name: "W", x: F64(x), y: F64(y), z: F64(z), facing, required_samples: 1 }
 }
 
-fn verdict(lot: LotEntry, buildings: [BuildingEntry], window: WindowEntry) -> Text {
+fn plan_refusal(lot: LotEntry, buildings: [BuildingEntry], window: WindowEntry) -> Text {
   file = SiteFile { ..json.decode<SiteFile>(valid), lot, buildings, windows: [window] }
-  _ = parse(json.encode(file)) catch e { return e.reason }
-  "accepted"
+  verdict(json.encode(file))
 }
 
 // A model of being shut in. It gives the boxes around a spot, in order, or none of them if the spot
@@ -238,7 +234,7 @@ test "a window is refused exactly when a short step ahead is inside the building
     y = window.y + 0.01 * facing.to_radians().cos()
     ahead = boxes_around(buildings, x, y, window.z)
 
-    reason = verdict(lot, buildings, window)
+    reason = plan_refusal(lot, buildings, window)
     if not boxes_around(buildings, window.x, window.y, window.z).is_empty() {
       expect reason.starts_with(`the window "W" is inside `)
     } else if ahead.is_empty() {
@@ -288,7 +284,7 @@ test "a window is refused exactly when the lot's cells alone could shut it in" (
     window = drawn_window(edit rng, 0, if rng.below(2) == 0 { none } else { 90.0 })
     around = boxes_around(largest_building(lot), window.x, window.y, window.z)
 
-    reason = verdict(lot, [neighbor], window)
+    reason = plan_refusal(lot, [neighbor], window)
     if around.first() is some(cell) {
       expect reason.contains("\"W\" would be inside the new building, on {cell.name} of the lot")
     } else {
@@ -298,7 +294,8 @@ test "a window is refused exactly when the lot's cells alone could shut it in" (
 }
 
 test "a window may be in a neighbor's wall that stands on the lot line" {
-  on_the_line = valid.replace("[20, 30]", "[10, 30]").replace(`"x": 5, "y": 20`, `"x": 2, "y": 10`)
+  touching = edited(valid, "[20, 30]", "[10, 30]")
+  on_the_line = edited(touching, `"x": 5, "y": 20`, `"x": 2, "y": 10`)
   expect parse(on_the_line).windows[0].position == Point { x: 2000, y: 10_000, z: 1500 }
 }
 
@@ -309,13 +306,9 @@ test "a building may touch the lot, and stand only on cells of 0 stories" {
     .starts_with(`the building "Flats" stands on row 1, column 1 of the lot.`)
 }
 
-fn with_rules(rules: Str) -> Text { valid.replace(`"lot":`, "\"rules\": [{rules}], \"lot\":") }
-
 // Why the file is refused with a rule named R that has these fields too.
 fn rule_refusal(fields: Str) -> Text {
-  source = with_rules(`{"name": "R", "required_samples": 1, ` + fields + "}")
-  _ = parse(source) catch e { return e.reason }
-  "accepted"
+  verdict(with_rules(valid, `{"name": "R", "required_samples": 1, ` + fields + "}"))
 }
 
 fn hours_refusal(from: Str, to: Str) -> Text {
@@ -331,15 +324,15 @@ const two_rules = [
 test "rules are read in order, and add no samples" {
   hours = Hours { from: on_the_hour(11), to: on_the_hour(13) }
   noon = Rule { name: "Noon", required: 0, dates: [equinox], hours, windows: ["B", "A"] }
-  expect parse(with_rules(two_rules))
+  expect parse(with_rules(valid, two_rules))
     == Site { ..parse(valid), rules: [Rule { name: "Year", required: 9 }, noon] }
-  expect parse(with_rules("")) == parse(valid)
+  expect parse(with_rules(valid, "")) == parse(valid)
 }
 
 test "a window needs no plain count if a rule covers it, and keeps one that it has" {
-  source = with_rules(two_rules).replace(`"required_samples": 8,`, "")
+  source = with_rules(edited(valid, `"required_samples": 8,`, ""), two_rules)
   expect parse(source).windows.map(window => window.required) == [none, 2]
-  expect parse(with_rules(two_rules)).windows.map(window => window.required) == [8, 2]
+  expect parse(with_rules(valid, two_rules)).windows.map(window => window.required) == [8, 2]
 }
 
 test "a rule's name, values and fields are checked as elsewhere" {
@@ -353,12 +346,7 @@ test "a rule's name, values and fields are checked as elsewhere" {
   ]
 
   (before, after, reason) = each(refused)
-  _ = parse(with_rules(two_rules.replace(before, after))) catch e {
-    expect e.reason.starts_with(reason)
-    return
-  }
-
-  panic("it was accepted")
+  expect verdict(with_rules(valid, edited(two_rules, before, after))).starts_with(reason)
 }
 
 test "a rule's dates and windows have to be some of the site's, each listed once" {
@@ -411,7 +399,11 @@ test "a rule is refused exactly when the sun rises on its dates and it counts no
 }
 
 test "a damaged file is read or refused, with no panic" (position: u16, new_byte: u8?) {
-  var source = copy each(valid, with_rules(two_rules), with_min_stories("[[1, 0], [2, 3]]")).bytes
+  var source = copy each(
+    valid,
+    with_rules(valid, two_rules),
+    with_min_stories(valid, "[[1, 0], [2, 3]]"),
+  ).bytes
   index = Int(position) % source.size
   if new_byte is some(byte) { source[index] = byte } else { source.truncate(index) }
   _ = parse(source) catch e { expect not e.reason.is_empty() }
@@ -434,9 +426,9 @@ test "a refusal for overlapping the lot names just the sizes that were rounded" 
     (x, z) = (F64(width - overlap), F64(height - overlap))
     neighbor = BuildingEntry { name: "Next door", x: (x, 50.0), y: (0.0, 1.0), height: 9.0 }
     away = WindowEntry { name: "W", x: 0.0, y: 60.0, z: 0.0, facing: none, required_samples: 1 }
-    on_lot = verdict(lot, [neighbor], away)
-    in_wall = verdict(lot, [], WindowEntry { ..away, x, y: 0.5 })
-    in_roof = verdict(lot, [], WindowEntry { ..away, x: 0.5, y: 0.5, z })
+    on_lot = plan_refusal(lot, [neighbor], away)
+    in_wall = plan_refusal(lot, [], WindowEntry { ..away, x, y: 0.5 })
+    in_roof = plan_refusal(lot, [], WindowEntry { ..away, x: 0.5, y: 0.5, z })
     for reason in [on_lot, in_wall, in_roof] {
       if reason == "accepted" {
         expect overlap == 0
