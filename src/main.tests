@@ -1,25 +1,30 @@
 // These tests run the real main on a simulated machine. So do those in command/, which has a file
 // for each subject.
 import server/scenarios { CommandResult, run_command }
+import ./site_text { edited }
 
 // The samples are at 10:00, 12:00 and 14:00. The kitchen's rays cross one cell each, and by hand
 // they're 11.1, 11.5 and 11.1 m high there in March, and 4.7, 5.5 and 4.7 m high in December. The
 // kitchen needs four of the six, and the cheapest are those over the two lower cells.
-const site = [
-  `{"latitude": 45, "dates": ["2027-03-20", "2027-12-21"], "required_samples": 4,`,
-  `"hours": {"from": "09:00", "to": "15:00"}, "sample_minutes": 120,`,
-  `"lot": {"cell_size": 10, "story_height": 3, "max_stories": [[6, 5, 8, 0]]},`,
-  `"windows": [{"name": "Cellar", "x": 15, "y": 30, "z": 0, "facing": 0},`,
-  `{"name": "Kitchen", "x": 15, "y": 20, "z": 1.5, "facing": 180},`,
-  `{"name": "Attic", "x": 15, "y": 20, "z": 30, "facing": 90}]}`,
-].join("\n")
+pub const three_windows = `
+  {
+    "latitude": 45, "dates": ["2027-03-20", "2027-12-21"],
+    "hours": {"from": "09:00", "to": "15:00"}, "sample_minutes": 120, "required_samples": 4,
+    "lot": {"cell_size": 10, "story_height": 3, "max_stories": [[6, 5, 8, 0]]},
+    "windows": [
+      {"name": "Cellar", "x": 15, "y": 30, "z": 0, "facing": 0},
+      {"name": "Kitchen", "x": 15, "y": 20, "z": 1.5, "facing": 180},
+      {"name": "Attic", "x": 15, "y": 20, "z": 30, "facing": 90}
+    ]
+  }
+  `
 
 pub fn refused(reason: Str) -> CommandResult {
   CommandResult { exit_code: 1, stderr: "sunlot: {reason}\n" }
 }
 
 pub fn with_tool(scene: fn()) {
-  scenarios.run(main, autostart: false, files: [("site.json", site)], scene)
+  scenarios.run(main, autostart: false, files: [("site.json", three_windows)], scene)
 }
 
 test "it prints the whole report, from a file or standard input" with scenarios {
@@ -43,13 +48,13 @@ test "it prints the whole report, from a file or standard input" with scenarios 
 
   with_tool(() => {
     expect run_command("site.json") == CommandResult { stdout }
-    expect run_command("-", input: site) == CommandResult { stdout }
+    expect run_command("-", input: three_windows) == CommandResult { stdout }
   })
 }
 
 test "each kind of mistake has its exit code" with scenarios {
   with_tool(() => {
-    expect run_command("-", input: site.replace("Attic", "Cellar"))
+    expect run_command("-", input: edited(three_windows, "Attic", "Cellar"))
       == CommandResult { exit_code: 1, stderr: "sunlot: two windows are named \"Cellar\"\n" }
     expect run_command("x")
       == CommandResult { exit_code: 2, stderr: "sunlot: \"x\": no such file or folder\n" }
@@ -65,219 +70,6 @@ fn elm_row(lines: [Str]) -> Text {
     `"buildings": [{"name": "Elm row", "x": [-5, 45], "y": [22, 32], "height": 9}],`,
     lines.join("\n"),
   ].join("\n")
-}
-
-fn two_windows_under(rule: Str) -> Text {
-  elm_row([
-    `"lot": {"cell_size": 10, "story_height": 3, "max_stories": [[6, 7, 5, 8]]},`,
-    `"windows": [{"name": "Kitchen", "x": 11, "y": 22, "z": 1.5, "facing": 180},`,
-    `{"name": "Parlor", "x": 26, "y": 22, "z": 1.5, "facing": 180}],`,
-    `"required_samples": 14, "rules": [` + rule + "]}",
-  ])
-}
-
-test "a winter rule is kept beside the plain count, and has its own tables" with scenarios {
-  input = two_windows_under(`{"name": "Winter", "dates": ["2027-12-21"], "required_samples": 4}`)
-  stdout = """
-    Largest floor area found: 1,800 m², of the 2,600 m² that the height limits allow
-
-    Allowed heights, in stories of 3 m on cells of 10 m
-    6  2  2  8
-
-    Sunshine, in samples of 30 minutes
-    Window   Required  Before  After  2027-03-20  2027-12-21
-    Kitchen        14      32     15     8 of 16     7 of 16
-    Parlor         14      32     17    10 of 16     7 of 16
-
-    Sunshine under each rule
-    Rule    Window   Required  Before  After
-    Winter  Kitchen         4      16      7
-    Winter  Parlor          4      16      7
-
-    Windows that cost the most floor area, as estimated by searching again
-    Window   Gained if it's waived  Lost if it's the only one
-    Parlor                  400 m²                     500 m²
-    Kitchen                 300 m²                     400 m²
-
-    Rules that cost the most floor area, as estimated by searching again
-    Rule    Gained if it's waived  Lost if it's the only one
-    Winter                 400 m²                     700 m²
-
-    """
-
-  with_tool(() => { expect run_command("-", input) == CommandResult { stdout } })
-}
-
-test "a window may be already below a rule's count, or have none of its sun" with scenarios {
-  neighbors = [
-    `"height": 9}, {"name": "Tower", "x": [45, 75], "y": [-30, -10], "height": 26},`,
-    `{"name": "Shop", "x": [-20, -8], "y": [0, 15], "height": 5}`,
-  ].join("\n")
-
-  input = elm_row([
-    `"lot": {"cell_size": 10, "story_height": 3, "max_stories": [[6, 9, 5, 7]]},`,
-    `"windows": [{"name": "Kitchen", "x": 5, "y": 22, "z": 1.5, "facing": 180},`,
-    `{"name": "Parlor", "x": 31, "y": 22, "z": 4.5, "facing": 180},`,
-    `{"name": "Shop west", "x": -20, "y": 8, "z": 1.5, "facing": 270}],`,
-    `"required_samples": 6, "rules": [{"name": "Winter morning", "dates": ["2027-12-21"],`,
-    `"hours": {"from": "09:00", "to": "12:00"}, "required_samples": 4}]}`,
-  ]).replace(`"height": 9}`, neighbors)
-
-  stdout = """
-    Largest floor area found: 1,200 m², of the 2,700 m² that the height limits allow
-
-    Allowed heights, in stories of 3 m on cells of 10 m
-    2  2  5  3
-
-    Sunshine, in samples of 30 minutes
-    Window     Required  Before  After  2027-03-20  2027-12-21
-    Kitchen           6      28     28    16 of 16    12 of 12
-    Parlor            6      26     20    16 of 16     4 of 10
-    Shop west         6      16     16      8 of 8      8 of 8
-
-    Sunshine under each rule
-    Rule            Window     Required  Before  After
-    Winter morning  Kitchen           4       5      5
-    Winter morning  Parlor            4       2      2  already below, loses none
-    Winter morning  Shop west         4       0      0  has no sun now
-
-    Windows that cost the most floor area, as estimated by searching again
-    Window   Gained if it's waived  Lost if it's the only one
-    Kitchen               1,100 m²                   1,100 m²
-    Parlor                  400 m²                     400 m²
-
-    Rules that cost the most floor area, as estimated by searching again
-    Rule            Gained if it's waived  Lost if it's the only one
-    Winter morning               1,500 m²                   1,500 m²
-
-    """
-
-  with_tool(() => { expect run_command("-", input) == CommandResult { stdout } })
-}
-
-test "a rule in a polar night, or one that requires nothing, costs nothing" with scenarios {
-  input = elm_row([
-    `"lot": {"cell_size": 10, "story_height": 3, "max_stories": [[6, 9, 5, 7]]},`,
-    `"windows": [{"name": "Kitchen", "x": 5, "y": 22, "z": 1.5, "facing": 180},`,
-    `{"name": "Parlor", "x": 31, "y": 22, "z": 4.5, "facing": 180}], "required_samples": 7,`,
-    `"rules": [{"name": "Winter", "dates": ["2027-12-21"], "required_samples": 4},`,
-    `{"name": "Noon, for the record", "hours": {"from": "11:00", "to": "13:00"},`,
-    `"required_samples": 0, "windows": ["Parlor"]}]}`,
-  ]).replace("40.7", "69.6")
-
-  stdout = """
-    Largest floor area found: 1,700 m², of the 2,700 m² that the height limits allow
-
-    Allowed heights, in stories of 3 m on cells of 10 m
-    1  9  5  2
-
-    Sunshine, in samples of 30 minutes
-    Window   Required  Before  After  2027-03-20  2027-12-21
-    Kitchen         7      16     10    10 of 16      0 of 0
-    Parlor          7      16      8     8 of 16      0 of 0
-
-    Sunshine under each rule
-    Rule                  Window   Required  Before  After
-    Winter                Kitchen         4       0      0  has no sun now
-    Winter                Parlor          4       0      0  has no sun now
-    Noon, for the record  Parlor          0       4      2
-
-    Windows that cost the most floor area, as estimated by searching again
-    Window   Gained if it's waived  Lost if it's the only one
-    Kitchen                 500 m²                     500 m²
-    Parlor                  500 m²                     500 m²
-
-    No rule costs any floor area.
-
-    """
-
-  with_tool(() => { expect run_command("-", input) == CommandResult { stdout } })
-}
-
-test "a rule with a slip in its windows, dates or hours is refused by name" with scenarios {
-  playtime = `{"name": "Playtime", "windows": ["Kitchen", "Parlour"], "required_samples": 4}`
-  midwinter = `{"name": "Midwinter", "dates": ["2027-12-22"], "required_samples": 4}`
-  lunch = `{"name": "Lunch", "hours": {"from": "12:00", "to": "12:15"}, "required_samples": 1}`
-  advice = "A sample is taken in the middle of its period"
-  with_tool(() => {
-    expect run_command("-", input: two_windows_under(playtime))
-      == refused(`the rule "Playtime" lists "Parlour", which isn't one of the site's windows`)
-    expect run_command("-", input: two_windows_under(midwinter))
-      == refused(`the rule "Midwinter" lists "2027-12-22", which isn't one of the site's dates`)
-    expect run_command("-", input: two_windows_under(lunch))
-      == refused(`the rule "Lunch" counts no sample with the sun up. ` + advice)
-  })
-}
-
-test "an empty list of rules changes nothing" with scenarios {
-  with_tool(() => {
-    expect run_command("-", input: site.replace(`"lot":`, `"rules": [], "lot":`))
-      == run_command("site.json")
-  })
-}
-
-test "rules may overlap, and cover windows that have no plain count" with scenarios {
-  input = elm_row([
-    `"lot": {"cell_size": 10, "story_height": 3, "max_stories": [[6, 9, 9, 6]]},`,
-    `"windows": [{"name": "Kitchen", "x": 9, "y": 22, "z": 1.5, "facing": 180},`,
-    `{"name": "Parlor", "x": 33, "y": 22, "z": 4.5, "facing": 180},`,
-    `{"name": "Nursery", "x": 22, "y": 22, "z": 1.5, "facing": 180, "required_samples": 6}],`,
-    `"rules": [{"name": "Year", "required_samples": 6, "windows": ["Parlor", "Kitchen"]},`,
-    `{"name": "Playtime", "hours": {"from": "10:30", "to": "13:30"}, "windows": ["Nursery"],`,
-    `"required_samples": 4}, {"name": "Winter morning", "dates": ["2027-12-21"],`,
-    `"hours": {"from": "08:00", "to": "12:00"}, "required_samples": 1}]}`,
-  ]).replace(`"sample_minutes": 30`, `"sample_minutes": 60`)
-
-  stdout = """
-    Largest floor area found: 1,800 m², of the 3,000 m² that the height limits allow
-
-    Allowed heights, in stories of 3 m on cells of 10 m
-    6  9  1  2
-
-    Sunshine, in samples of 60 minutes
-    Window   Required  Before  After  2027-03-20  2027-12-21
-    Kitchen         -      16      6      4 of 8      2 of 8
-    Parlor          -      16     13      7 of 8      6 of 8
-    Nursery         6      16      8      5 of 8      3 of 8
-
-    Sunshine under each rule
-    Rule            Window   Required  Before  After
-    Year            Kitchen         6      16      6
-    Year            Parlor          6      16     13
-    Playtime        Nursery         4       6      4
-    Winter morning  Kitchen         1       4      1
-    Winter morning  Parlor          1       4      4
-    Winter morning  Nursery         1       4      3
-
-    Warning: traced minute by minute, these windows keep less than three quarters of their due
-    Window   Rule            Minutes due  Minutes left
-    Kitchen  Winter morning           60            30
-    Shorten the samples and raise the counts to match, or use larger cells.
-
-    Windows that cost the most floor area, as estimated by searching again
-    Window   Gained if it's waived  Lost if it's the only one
-    Nursery                 500 m²                   1,000 m²
-    Kitchen                 200 m²                     700 m²
-
-    Rules that cost the most floor area, as estimated by searching again
-    Rule            Gained if it's waived  Lost if it's the only one
-    Winter morning                 100 m²                   1,100 m²
-    Playtime                       100 m²                   1,000 m²
-    Year                             0 m²                     200 m²
-
-    """
-
-  with_tool(() => { expect run_command("-", input) == CommandResult { stdout } })
-}
-
-test "a window with no plain count and no rule is refused by name" with scenarios {
-  rule =
-    `{"name": "Winter", "dates": ["2027-12-21"], "windows": ["Kitchen"], "required_samples": 4}`
-  input = two_windows_under(rule).replace(`"required_samples": 14, `, "")
-  advice = `"required_samples", its own or the site's, or a rule that covers it`
-  with_tool(() => {
-    expect run_command("-", input) == refused(`the window "Parlor" needs ` + advice)
-  })
 }
 
 fn lot_between(min_stories: Str, max_stories: Str) -> Text {
@@ -440,7 +232,8 @@ test "a slip in the least heights is refused by name" with scenarios {
   })
 }
 
-// In `site`, 2 stories on a cell stop the kitchen's December ray over it, and 4 stop both rays.
+// In `three_windows`, 2 stories on a cell stop the kitchen's December ray over it, and 4 stop both
+// rays.
 test "least heights may take the sun that a window can spare, and no more" with scenarios {
   kitchen = `"min_stories" alone would leave the window "Kitchen" `
   winter = `"rules": [{"name": "Winter", "dates": ["2027-12-21"], "required_samples": 9}], "lot":`
@@ -454,7 +247,7 @@ test "least heights may take the sun that a window can spare, and no more" with 
 }
 
 fn site_from(min_stories: Str) -> Text {
-  site.replace(`"max_stories"`, "\"min_stories\": {min_stories}, \"max_stories\"")
+  three_windows.replace(`"max_stories"`, "\"min_stories\": {min_stories}, \"max_stories\"")
 }
 
 // A row of cells of 2 m that's sampled once an hour, so that a gap can be far narrower than a
