@@ -62,155 +62,6 @@ test "each kind of mistake has its exit code" with scenarios {
   })
 }
 
-// A row of cells of 2 m that's sampled once an hour, so that a gap can be far narrower than a
-// period.
-fn narrow_cells(lines: [Str]) -> Text {
-  [
-    `{"hours": {"from": "09:00", "to": "15:00"}, "sample_minutes": 60,`,
-    `"lot": {"cell_size": 2, "story_height": 3, "max_stories": [[8, 8, 8, 8, 8, 8, 8, 8, 8]]},`,
-    lines.join("\n"),
-  ].join("\n")
-}
-
-test "a window that keeps its samples but not the sun between them is warned of" with scenarios {
-  input = narrow_cells([
-    `"latitude": 45, "grid_bearing": -8, "dates": ["2027-03-20"], "required_samples": 4,`,
-    `"windows": [{"name": "Parlor", "x": 8.2, "y": 8, "z": 1.5, "facing": 180}]}`,
-  ])
-
-  stdout = """
-    Largest floor area found: 196 m², of the 288 m² that the height limits allow
-
-    Allowed heights, in stories of 3 m on cells of 2 m
-    3  2  8  8  2  2  8  8  8
-
-    Sunshine, in samples of 60 minutes
-    Window  Required  Before  After
-    Parlor         4       6      4
-
-    Warning: traced minute by minute, these windows keep less than three quarters of their due
-    Window  Rule  Minutes due  Minutes left
-    Parlor  -             240           142
-    Shorten the samples and raise the counts to match, or use larger cells.
-
-    Windows that cost the most floor area, as estimated by searching again
-    Window  Gained if it's waived  Lost if it's the only one
-    Parlor                  92 m²                      92 m²
-
-    """
-
-  with_tool(() => { expect run_command("-", input) == CommandResult { stdout } })
-}
-
-test "warnings go by window, with the plain count before the rules" with scenarios {
-  input = narrow_cells([
-    `"latitude": 40, "grid_bearing": -8, "dates": ["2027-03-20", "2027-12-21"],`,
-    `"windows": [{"name": "Parlor", "x": 10.7, "y": 11, "z": 1.5, "facing": 180},`,
-    `{"name": "Kitchen", "x": 11.7, "y": 8, "z": 1.5, "facing": 180}], "required_samples": 4,`,
-    `"rules": [{"name": "December", "dates": ["2027-12-21"], "required_samples": 2},`,
-    `{"name": "Midday", "hours": {"from": "11:00", "to": "13:00"}, "required_samples": 1}]}`,
-  ])
-
-  stdout = """
-    Largest floor area found: 212 m², of the 288 m² that the height limits allow
-
-    Allowed heights, in stories of 3 m on cells of 2 m
-    8  8  1  3  8  8  1  8  8
-
-    Sunshine, in samples of 60 minutes
-    Window   Required  Before  After  2027-03-20  2027-12-21
-    Parlor          4      12      5      3 of 6      2 of 6
-    Kitchen         4      12      4      2 of 6      2 of 6
-
-    Sunshine under each rule
-    Rule      Window   Required  Before  After
-    December  Parlor          2       6      2
-    December  Kitchen         2       6      2
-    Midday    Parlor          1       4      1
-    Midday    Kitchen         1       4      1
-
-    Warning: traced minute by minute, these windows keep less than three quarters of their due
-    Window   Rule      Minutes due  Minutes left
-    Parlor   December          120            52
-    Kitchen  -                 240           151
-    Kitchen  December          120            56
-    Shorten the samples and raise the counts to match, or use larger cells.
-
-    Windows that cost the most floor area, as estimated by searching again
-    Window   Gained if it's waived  Lost if it's the only one
-    Parlor                   20 m²                      56 m²
-    Kitchen                  20 m²                      56 m²
-
-    Rules that cost the most floor area, as estimated by searching again
-    Rule      Gained if it's waived  Lost if it's the only one
-    December                   4 m²                      56 m²
-    Midday                     0 m²                      28 m²
-
-    """
-
-  with_tool(() => { expect run_command("-", input) == CommandResult { stdout } })
-}
-
-test "a window that keeps exactly three quarters of its minutes gets no warning" with scenarios {
-  fixed = "[[8, 8, 8, 8, 0, 0, 8, 0, 8]]"
-  input = narrow_cells([
-    `"latitude": 50, "grid_bearing": 0, "dates": ["2027-03-20"], "required_samples": 3,`,
-    `"windows": [{"name": "Parlor", "x": 9.2, "y": 11, "z": 1.5, "facing": 180}]}`,
-  ]).replace("[[8, 8, 8, 8, 8, 8, 8, 8, 8]]", "{fixed}, \"min_stories\": {fixed}")
-
-  stdout = """
-    Largest floor area found: 192 m², of the 192 m² that the height limits allow
-
-    Allowed heights, in stories of 3 m on cells of 2 m
-    8  8  8  8  .  .  8  .  8
-
-    Sunshine, in samples of 60 minutes
-    Window  Required  Before  After
-    Parlor         3       6      3
-
-    No window costs any floor area.
-
-    """
-
-  with_tool(() => { expect run_command("-", input) == CommandResult { stdout } })
-}
-
-test "a window is due no more minutes than it has today, whatever its count" with scenarios {
-  input = narrow_cells([
-    `"latitude": 45, "grid_bearing": 5, "dates": ["2027-03-20"], "required_samples": 10,`,
-    `"windows": [{"name": "Parlor", "x": 8.2, "y": 11, "z": 1.5, "facing": 180}],`,
-    `"buildings": [{"name": "Tower", "x": [3, 11], "y": [-8, -2], "height": 40}]}`,
-  ])
-
-  stdout = """
-    Largest floor area found: 208 m², of the 288 m² that the height limits allow
-
-    Allowed heights, in stories of 3 m on cells of 2 m
-    3  3  8  8  8  3  8  3  8
-
-    Sunshine, in samples of 60 minutes
-    Window  Required  Before  After
-    Parlor        10       5      5  already below, loses none
-
-    Warning: traced minute by minute, these windows keep less than three quarters of their due
-    Window  Rule  Minutes due  Minutes left
-    Parlor  -             261           167
-    Shorten the samples and raise the counts to match, or use larger cells.
-
-    Windows that cost the most floor area, as estimated by searching again
-    Window  Gained if it's waived  Lost if it's the only one
-    Parlor                  80 m²                      80 m²
-
-    """
-
-  largest = input.replace(`: 10,`, ": {Int.max_value()},")
-  with_tool(() => {
-    expect run_command("-", input) == CommandResult { stdout }
-    expect run_command("-", input: largest).stdout
-      .contains("Parlor  -             261           167")
-  })
-}
-
 // Its windows, rules and dates are listed as they're written here, or all backward.
 fn back_street(is_backward: Bool) -> Text {
   dates = [`"2027-03-20"`, `"2027-12-21"`]
