@@ -56,8 +56,11 @@ test "each kind of mistake has its exit code" with scenarios {
   with_tool(() => {
     expect run_command("-", input: edited(three_windows, "Attic", "Cellar"))
       == CommandResult { exit_code: 1, stderr: "sunlot: two windows are named \"Cellar\"\n" }
-    expect run_command("x")
-      == CommandResult { exit_code: 2, stderr: "sunlot: \"x\": no such file or folder\n" }
+    expect run_command("missing.json") == CommandResult {
+      exit_code: 2,
+      stderr: "sunlot: \"missing.json\": no such file or folder\n",
+    }
+
     expect run_command("").exit_code == 2
   })
 }

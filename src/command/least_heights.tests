@@ -212,3 +212,29 @@ test "least heights may take the sun that a window can spare, and no more" with 
       == refused(kitchen + `2 of the 3 sunny samples that it must keep under the rule "Winter"`)
   })
 }
+
+test "a refusal passes over the windows and the rules that are left enough" with scenarios {
+  input = `
+    {
+      "latitude": 45, "dates": ["2027-03-20", "2027-12-21"],
+      "hours": {"from": "09:00", "to": "15:00"}, "sample_minutes": 120, "required_samples": 4,
+      "lot": {
+        "cell_size": 10, "story_height": 3,
+        "max_stories": [[6, 5, 8]],
+        "min_stories": [[0, 2, 0]]
+      },
+      "windows": [
+        {"name": "Attic", "x": 15, "y": 20, "z": 30, "facing": 180},
+        {"name": "Kitchen", "x": 15, "y": 20, "z": 1.5, "facing": 180}
+      ],
+      "rules": [
+        {"name": "Spring", "dates": ["2027-03-20"], "required_samples": 3},
+        {"name": "Winter", "dates": ["2027-12-21"], "required_samples": 9}
+      ]
+    }
+    `
+
+  reason = `"min_stories" alone would leave the window "Kitchen" `
+    + `2 of the 3 sunny samples that it must keep under the rule "Winter"`
+  with_tool(() => { expect run_command("-", input) == refused(reason) })
+}

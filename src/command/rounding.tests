@@ -39,3 +39,18 @@ test "a refusal that a rounded cell size may have caused says so" with scenarios
     expect run_command("-", input: window_at_20(6.666)).exit_code == 0
   })
 }
+
+test "a window's refusal names a rounded story height" with scenarios {
+  input = `
+    {
+      "latitude": 40, "dates": ["2027-03-20"], "required_samples": 5,
+      "lot": {"cell_size": 5, "story_height": 2.6666666, "max_stories": [[3, 3]]},
+      "windows": [{"name": "Roof garden", "x": 7, "y": 2, "z": 8}]
+    }
+    `
+
+  reason = `the window "Roof garden" would be inside the new building, `
+    + "on row 1, column 2 of the lot. Move the window, or give that cell 0 stories. "
+    + `"story_height" was rounded to 2.667, which may be the cause`
+  with_tool(() => { expect run_command("-", input) == refused(reason) })
+}

@@ -263,3 +263,21 @@ test "an empty list of rules changes nothing" with scenarios {
       == run_command("-", input: three_windows)
   })
 }
+
+test "a slip in a rule is refused before a building on the lot" with scenarios {
+  input = `
+    {
+      "latitude": 40, "dates": ["2027-03-20"],
+      "hours": {"from": "09:00", "to": "15:00"}, "required_samples": 5,
+      "lot": {"cell_size": 5, "story_height": 3, "max_stories": [[3, 3]]},
+      "buildings": [{"name": "Shed", "x": [2, 4], "y": [1, 3], "height": 3}],
+      "windows": [{"name": "Kitchen", "x": 5, "y": 16, "z": 1.5, "facing": 180}],
+      "rules": [
+        {"name": "Breakfast", "hours": {"from": "08:00", "to": "10:00"}, "required_samples": 2}
+      ]
+    }
+    `
+
+  reason = `the rule "Breakfast" has hours that reach outside the site's`
+  with_tool(() => { expect run_command("-", input) == refused(reason) })
+}

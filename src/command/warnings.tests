@@ -165,3 +165,39 @@ test "a window is due no more minutes than it has today, whatever its count" wit
       .contains("Parlor  -             261           167")
   })
 }
+
+test "a window that has sun only between the samples can still be warned of" with scenarios {
+  input = `
+    {
+      "latitude": 45, "dates": ["2027-12-21"],
+      "hours": {"from": "10:00", "to": "14:00"}, "sample_minutes": 120, "required_samples": 1,
+      "lot": {"cell_size": 10, "story_height": 3, "max_stories": [[8, 8]]},
+      "buildings": [
+        {"name": "West flats", "x": [-20, 9], "y": [12, 16], "height": 20},
+        {"name": "East flats", "x": [12, 40], "y": [12, 16], "height": 20}
+      ],
+      "windows": [{"name": "Alley", "x": 10.2, "y": 24, "z": 1.5, "facing": 180}]
+    }
+    `
+
+  stdout = """
+    Largest floor area found: 1,600 m², of the 1,600 m² that the height limits allow
+
+    Allowed heights, in stories of 3 m on cells of 10 m
+    8  8
+
+    Sunshine, in samples of 120 minutes
+    Window  Required  Before  After
+    Alley          1       0      0  has no sun now
+
+    Warning: traced minute by minute, these windows keep less than three quarters of their due
+    Window  Rule  Minutes due  Minutes left
+    Alley   -              58             0
+    Shorten the samples and raise the counts to match, or use larger cells.
+
+    No window costs any floor area.
+
+    """
+
+  with_tool(() => { expect run_command("-", input) == CommandResult { stdout } })
+}
