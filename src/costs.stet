@@ -3,7 +3,7 @@
 import parallel
 import ./problem { Problem }
 import ./requirement { Group, Requirement }
-import ./search { Effort, adapted_design, largest }
+import ./search { Effort, adapted_design, largest_of }
 import ./site { Stories }
 import ./top_up { is_full }
 
@@ -12,10 +12,14 @@ const cost_steps = 10_000
 const cost_steps_per_cell = 3
 const repair_steps = 1000
 
+// A lone demand's best gap may be far from the design's, and its steps are cheap, so it gets this
+// many times as many.
+const lone_demand_factor = 2
+
 // Both are in stories of one cell.
 pub data Cost {
-  if_waived: Size,  // What could be added if just this group of requirements were waived.
-  alone: Size,      // What the height limits would lose if this were the only group.
+  gain_if_waived: Size,  // What could be added if just this group of requirements were waived.
+  loss_if_alone: Size,   // What the height limits would lose if this were the only group.
 }
 
 // A design, with a cost for each group of requirements.
@@ -35,10 +39,11 @@ pub fn with_costs(
   claim result.costs.size == groups.size
 
   // The number of searches depends on the site's size, and never on what they happen to find.
-  claim try_each.calls.size <= 1
+  claim run_all_trials.calls.size <= 1
 
-  trials = try_each(problem, stories, groups, effort)
-  if largest(trials.map(trial => trial.restored)) is some(best) and best.sum() > stories.sum() {
+  trials = run_all_trials(problem, stories, groups, effort)
+  if largest_of(trials.map(trial => trial.repaired_design)) is some(best)
+      and best.sum() > stories.sum() {
     stories = best
   }
 
@@ -46,8 +51,8 @@ pub fn with_costs(
   total = stories.sum()
   limit = problem.max_stories.sum()
   costs = trials.map(trial => Cost {
-    if_waived: max(trial.waived, total) - total,
-    alone: limit - max(trial.alone, total),
+    gain_if_waived: max(trial.total_if_waived, total) - total,
+    loss_if_alone: limit - max(trial.total_if_alone, total),
   })
 
   Costed { stories, costs }
@@ -55,42 +60,56 @@ pub fn with_costs(
 
 // The most stories that were found without a group and with only that group, and what the first of
 // those designs became when the group was put back.
-data Trial { waived: Int, alone: Int, restored: List<Stories> }
+data Trial { total_if_waived: Int, total_if_alone: Int, repaired_design: List<Stories> }
 
-fn try_each(problem: Problem, stories: [Stories], groups: [Group], effort: Effort) -> List<Trial> {
+// Each group gets a Trial, but only those that could cost something are searched for.
+fn run_all_trials(
+  problem: Problem,
+  stories: [Stories],
+  groups: [Group],
+  effort: Effort,
+) -> List<Trial> {
   claim result.size == groups.size
   claim every trial in result {
-    trial.restored == stories or is_full(problem, trial.restored)
+    trial.repaired_design == stories or is_full(problem, trial.repaired_design)
   }
 
   at_risk = requirements_at_risk(problem)
   parallel.map(groups, group => {
     if at_risk.any(requirement => group.has(requirement)) {
-      try_waiving(problem, stories, group, effort)
+      run_trial(problem, stories, group, effort)
     } else {
-      Trial { waived: stories.sum(), alone: problem.max_stories.sum(), restored: stories }
+      Trial {
+        total_if_waived: stories.sum(),
+        total_if_alone: problem.max_stories.sum(),
+        repaired_design: stories,
+      }
     }
   })
 }
 
-fn try_waiving(problem: Problem, stories: [Stories], group: Group, effort: Effort) -> Trial {
-  claim result.restored == stories or is_full(problem, result.restored)
+// The three searches for one group: without it, with only it, and with it put back.
+fn run_trial(problem: Problem, stories: [Stories], group: Group, effort: Effort) -> Trial {
+  claim result.repaired_design == stories or is_full(problem, result.repaired_design)
 
   // None of its searches stays short when more effort is asked for.
   claim before adapted_design(_, _, steps) { steps >= effort * repair_steps }
   claim adapted_design.calls.size <= 3
 
-  waived = search_again(problem.protecting(other => not group.has(other)), stories, effort)
-  alone = search_again(problem.protecting(other => group.has(other)), stories, effort)
-  restored = adapted_design(problem, waived, effort * repair_steps)
-  Trial { waived: waived.sum(), alone: alone.sum(), restored }
+  without_group = relaxed_design(problem.protecting(other => not group.has(other)), stories, effort)
+  with_only_group = relaxed_design(problem.protecting(other => group.has(other)), stories, effort)
+  Trial {
+    total_if_waived: without_group.sum(),
+    total_if_alone: with_only_group.sum(),
+    repaired_design: adapted_design(problem, without_group, effort * repair_steps),
+  }
 }
 
-// A lone demand's best gap may be far from the design's, and its steps are cheap, so it gets more.
-fn search_again(problem: Problem, stories: [Stories], effort: Effort) -> List<Stories> {
+// One search, which adapts the design to a problem that has some of its requirements waived.
+fn relaxed_design(relaxed: Problem, stories: [Stories], effort: Effort) -> List<Stories> {
   steps = effort * (cost_steps + cost_steps_per_cell * stories.size)
-  is_lone = problem.demands.count(demand => demand.needed > 0) == 1
-  adapted_design(problem, stories, if is_lone { 2 * steps } else { steps })
+  is_lone = relaxed.demands.count(demand => demand.needed > 0) == 1
+  adapted_design(relaxed, stories, if is_lone { lone_demand_factor * steps } else { steps })
 }
 
 // The requirements that the height limits would break. A group that has none costs nothing.

@@ -1,7 +1,7 @@
 import ./model
 import ./requirement { list_groups }
 import ./sample_sites { random_sites, solstice, three_cells, three_cells_under, with_least_heights }
-import ./search { largest_design }
+import ./search { fresh_design }
 import ./site { Rule, Site, Window }
 import ./site_file
 import ./sunlit_sites { largest_total, ruled_sunlit_site, sunlit_site }
@@ -10,39 +10,42 @@ fn groups_of(site: Site) -> List<Group> { list_groups(site.windows.size, site.ru
 
 fn costed(site: Site) -> Costed {
   problem = Problem(site)
-  with_costs(problem, groups_of(site), largest_design(problem, 1), 1)
+  with_costs(problem, groups_of(site), fresh_design(problem, 1), 1)
 }
 
 test "a lone window costs all that's lost, and waiving one of two twins gains nothing" {
   var site = three_cells(2)
-  expect costed(site).costs == [Cost { if_waived: 4, alone: 4 }]
+  expect costed(site).costs == [Cost { gain_if_waived: 4, loss_if_alone: 4 }]
 
   site.windows.push(site.windows[0])
-  expect costed(site).costs == List.filled(2, Cost { if_waived: 0, alone: 4 })
+  expect costed(site).costs == List.filled(2, Cost { gain_if_waived: 0, loss_if_alone: 4 })
 }
 
 test "a window isn't blamed for a design that could have been larger" {
   expect with_costs(Problem(three_cells(1)), [:window(0)], [1, 5, 5], 1)
-    == Costed { stories: [5, 4, 5], costs: [Cost { if_waived: 1, alone: 1 }] }
+    == Costed { stories: [5, 4, 5], costs: [Cost { gain_if_waived: 1, loss_if_alone: 1 }] }
 }
 
 test "a window's cost takes in its rules, and a rule's leaves out the plain counts" {
   site = three_cells_under(1, [Rule { name: "Winter", required: 1, dates: [solstice] }])
-  expect costed(site).costs == [Cost { if_waived: 3, alone: 3 }, Cost { if_waived: 2, alone: 3 }]
+  expect costed(site).costs
+    == [Cost { gain_if_waived: 3, loss_if_alone: 3 }, Cost { gain_if_waived: 2, loss_if_alone: 3 }]
 }
 
 test "nor is a rule blamed for a design that could have been larger" {
   site = three_cells_under(0, [Rule { name: "Any time", required: 1 }])
   expect with_costs(Problem(site), [:rule(0)], [1, 5, 5], 1)
-    == Costed { stories: [5, 4, 5], costs: [Cost { if_waived: 1, alone: 1 }] }
+    == Costed { stories: [5, 4, 5], costs: [Cost { gain_if_waived: 1, loss_if_alone: 1 }] }
 }
 
 test "the least heights stay in force in both costs, and the loss is counted from the limits" {
   var site = three_cells_under(1, [Rule { name: "Any time", required: 2 }])
-  expect costed(site).costs == [Cost { if_waived: 4, alone: 4 }, Cost { if_waived: 3, alone: 4 }]
+  expect costed(site).costs
+    == [Cost { gain_if_waived: 4, loss_if_alone: 4 }, Cost { gain_if_waived: 3, loss_if_alone: 4 }]
 
   site = with_least_heights(site, [0, 5, 0])
-  expect costed(site).costs == [Cost { if_waived: 7, alone: 7 }, Cost { if_waived: 4, alone: 7 }]
+  expect costed(site).costs
+    == [Cost { gain_if_waived: 7, loss_if_alone: 7 }, Cost { gain_if_waived: 4, loss_if_alone: 7 }]
 }
 
 test "a window alone costs what it does on a site that has no other" {
@@ -58,7 +61,7 @@ test "a window alone costs what it does on a site that has no other" {
 
   for index, cost in costed(site).costs {
     only = Site { ..site, windows: [site.windows[index]] }
-    expect cost.alone == site.lot.max_stories.sum() - costed(only).stories.sum()
+    expect cost.loss_if_alone == site.lot.max_stories.sum() - costed(only).stories.sum()
   }
 }
 
@@ -69,8 +72,9 @@ test "on a small lot, the costs are exact" (seed: Int) {
     var others = copy site.windows
     window = others.remove(index)
     Cost {
-      if_waived: model.largest_total(Site { ..site, windows: others }) - largest,
-      alone: site.lot.max_stories.sum() - model.largest_total(Site { ..site, windows: [window] }),
+      gain_if_waived: model.largest_total(Site { ..site, windows: others }) - largest,
+      loss_if_alone: site.lot.max_stories.sum()
+        - model.largest_total(Site { ..site, windows: [window] }),
     }
   })
 
@@ -79,8 +83,8 @@ test "on a small lot, the costs are exact" (seed: Int) {
     var others = copy site.rules
     only = Site { ..site, windows, rules: [others.remove(index)] }
     Cost {
-      if_waived: model.largest_total(Site { ..site, rules: others }) - largest,
-      alone: site.lot.max_stories.sum() - model.largest_total(only),
+      gain_if_waived: model.largest_total(Site { ..site, rules: others }) - largest,
+      loss_if_alone: site.lot.max_stories.sum() - model.largest_total(only),
     }
   })
 
@@ -106,7 +110,7 @@ fn exact_costs(site: Site) -> List<Cost> {
   groups_of(site).map(group => {
     waived = largest_total(problem.protecting(other => not group.has(other)))
     alone = largest_total(problem.protecting(other => group.has(other)))
-    Cost { if_waived: waived - largest, alone: site.lot.max_stories.sum() - alone }
+    Cost { gain_if_waived: waived - largest, loss_if_alone: site.lot.max_stories.sum() - alone }
   })
 }
 

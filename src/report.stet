@@ -88,7 +88,7 @@ fn sunshine_section(site: Site, sunshine: [Sunshine]) -> Text {
 
 fn remark(site: Site, window: Window, sunshine: Sunshine) -> Str? {
   Sunshine { before, after } = sunshine
-  if shortage(window.required, before.size) is some(text) { return text }
+  if remark_on_sun_before(window.required, before.size) is some(text) { return text }
   if site.dates.any(date => count_on(date, before) > 0 and count_on(date, after) == 0) {
     return "loses a whole day's sun"
   }
@@ -96,7 +96,7 @@ fn remark(site: Site, window: Window, sunshine: Sunshine) -> Str? {
   none
 }
 
-fn shortage(required: SampleCount?, before: Size) -> Str? {
+fn remark_on_sun_before(required: SampleCount?, before: Size) -> Str? {
   if before == 0 { return "has no sun now" }
   if required is some(count) and before < count { return "already below, loses none" }
   none
@@ -112,7 +112,7 @@ fn rules_section(site: Site, sunshine: [Sunshine]) -> Text {
       before = rule.count_in(sunshine[index].before)
       after = rule.count_in(sunshine[index].after)
       var row: List<Text> = [rule.name, window.name, "{rule.required}", "{before}", "{after}"]
-      if shortage(rule.required, before) is some(text) { row.push(text) }
+      if remark_on_sun_before(rule.required, before) is some(text) { row.push(text) }
       rows.push(row)
     }
   }
@@ -140,15 +140,15 @@ fn costs_section(site: Site, subject: Subject, costs: [Cost]) -> Text {
   }
 
   var ranked = List.filled_by(costs.size, index => (names[index], costs[index]))
-  ranked.retain(((_, cost)) => cost.alone > 0)
+  ranked.retain(((_, cost)) => cost.loss_if_alone > 0)
   if ranked.is_empty() { return "No {subject.name} costs any floor area.\n" }
 
-  ranked.sort_by(((_, cost)) => (-cost.if_waived, -cost.alone))
+  ranked.sort_by(((_, cost)) => (-cost.gain_if_waived, -cost.loss_if_alone))
   var rows: List<List<Text>> = [
     [subject.heading, "Gained if it's waived", "Lost if it's the only one"],
   ]
   for (name, cost) in ranked {
-    rows.push([name, area(site, cost.if_waived), area(site, cost.alone)])
+    rows.push([name, area(site, cost.gain_if_waived), area(site, cost.loss_if_alone)])
   }
 
   "{subject.heading}s that cost the most floor area, as estimated by searching again\n"

@@ -12,10 +12,10 @@ fn site_in_feet(names: [Str]) -> Site {
 
 test "windows are ranked by one cost and then the other, and free ones are left out" {
   costs = [
-    Cost { if_waived: 0, alone: 4 },
-    Cost { if_waived: 0, alone: 0 },
-    Cost { if_waived: 0, alone: 64 },
-    Cost { if_waived: 1, alone: 2 },
+    Cost { gain_if_waived: 0, loss_if_alone: 4 },
+    Cost { gain_if_waived: 0, loss_if_alone: 0 },
+    Cost { gain_if_waived: 0, loss_if_alone: 64 },
+    Cost { gain_if_waived: 1, loss_if_alone: 2 },
   ]
 
   expect costs_section(site_in_feet(["A", "B", "C", "D"]), :window, costs).lines()[2..] == [
@@ -28,9 +28,15 @@ test "windows are ranked by one cost and then the other, and free ones are left 
 test "rules are ranked and left out in the same way, and ties keep their order" {
   var site = site_in_feet([])
   site.rules = ["Z", "Free", "Y", "X"].map(name => Rule { name, required: 1 })
-  (free, tied) = (Cost { if_waived: 0, alone: 0 }, Cost { if_waived: 0, alone: 4 })
+  (free, tied) =
+    (Cost { gain_if_waived: 0, loss_if_alone: 0 }, Cost { gain_if_waived: 0, loss_if_alone: 4 })
 
-  expect costs_section(site, :rule, [tied, free, tied, Cost { if_waived: 1, alone: 2 }]).lines()
+  expect costs_section(site, :rule, [
+    tied,
+    free,
+    tied,
+    Cost { gain_if_waived: 1, loss_if_alone: 2 },
+  ]).lines()
     == [
       "Rules that cost the most floor area, as estimated by searching again",
       "Rule  Gained if it's waived  Lost if it's the only one",

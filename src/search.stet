@@ -30,6 +30,10 @@ const end_temperature = 0.3           // In stories.
 // test/city_block.py gets its largest known designs, which few seeds do.
 const fixed_seed = 40
 
+// A fresh design's runs draw from the seed's streams `0..runs`. An adapted design takes the next,
+// so that it doesn't repeat the draws of the run that it starts from.
+const adapting_stream = runs
+
 type Annealer {
   problem: read Problem,
   selection: Selection,
@@ -38,18 +42,19 @@ type Annealer {
   evicted_at: List<Int>,  // For each corridor, the last step in which it was in the way.
 }
 
-// The seeds are fixed, so the same site always gets the same design.
-pub fn largest_design(problem: Problem, effort: Effort) -> List<Stories> {
+// The largest design of several runs that start from the height limits. The seeds are fixed, so the
+// same site always gets the same design.
+pub fn fresh_design(problem: Problem, effort: Effort) -> List<Stories> {
   claim is_full(problem, result)
 
   steps = effort * (base_steps + steps_per_cell * problem.max_stories.size)
   designs = parallel.filled_by(runs, run => anneal(problem, problem.max_stories, steps, run))
-  largest(designs) else panic("there's at least one run")
+  largest_of(designs) else panic("there's at least one run")
 }
 
 // A tie goes to the design that's lower on the first cell where they differ, so the order of the
 // list doesn't matter.
-pub fn largest(designs: [List<Stories>]) -> List<Stories>? {
+pub fn largest_of(designs: [List<Stories>]) -> List<Stories>? {
   claim if result is some(design) { designs.has(design) }
 
   designs.min_by(stories => (-stories.sum(), stories[..]))
@@ -60,16 +65,16 @@ pub fn largest(designs: [List<Stories>]) -> List<Stories>? {
 pub fn adapted_design(problem: Problem, start: [Stories], steps: Int) -> List<Stories> {
   claim is_full(problem, result)
 
-  anneal(problem, start, steps, runs)
+  anneal(problem, start, steps, adapting_stream)
 }
 
-fn anneal(problem: Problem, start: [Stories], steps: Int, run: Int) -> List<Stories> {
+fn anneal(problem: Problem, start: [Stories], steps: Int, stream: Int) -> List<Stories> {
   claim is_full(problem, result)
 
   var annealer = Annealer {
     problem,
     selection: Selection(problem),
-    rng: random.stream(fixed_seed, run),
+    rng: random.stream(fixed_seed, stream),
     evicted_at: List.filled(problem.corridors.size, 0),
   }
 
@@ -79,7 +84,7 @@ fn anneal(problem: Problem, start: [Stories], steps: Int, run: Int) -> List<Stor
 
 // Gives each demand the corridors that a design leaves clear, and then the cheapest of the rest.
 fn Annealer.start_from(edit self, stories: [Stories]) {
-  var shortfalls = List<(Size, Int)>()
+  var unmet_demands = List<(Size, Int)>()
   for owner, demand in @problem.demands {
     var missing = demand.needed
     for corridor in demand.first..demand.end {
@@ -90,11 +95,11 @@ fn Annealer.start_from(edit self, stories: [Stories]) {
     }
 
     // A demand that needs nothing, as a sunless window's does, mustn't change the shuffle.
-    if missing > 0 { shortfalls.push((owner, missing)) }
+    if missing > 0 { unmet_demands.push((owner, missing)) }
   }
 
-  @rng.shuffle(edit shortfalls)
-  for (owner, missing) in shortfalls {
+  @rng.shuffle(edit unmet_demands)
+  for (owner, missing) in unmet_demands {
     for _ in 0..missing { _ = @open_cheapest(owner) }
   }
 }

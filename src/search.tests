@@ -7,7 +7,7 @@ import ./site_file
 import ./sunlit_sites { podium_sunlit_site, ruled_sunlit_site, sunlit_site }
 import ./sunshine { verify }
 
-fn design(site: Site) -> List<Stories> { largest_design(Problem(site), 1) }
+fn design(site: Site) -> List<Stories> { fresh_design(Problem(site), 1) }
 
 test "the cheapest rays are the ones that stay open" {
   expect design(three_cells(0)) == [5, 5, 5]
@@ -80,7 +80,7 @@ test "more effort finds a larger design" {
     ].join("\n")
   )
 
-  expect largest_design(Problem(site), 2).sum() > design(site).sum()
+  expect fresh_design(Problem(site), 2).sum() > design(site).sum()
 }
 
 test "on a small lot, no design is larger than the one that's found" (seed: Int) {
@@ -91,14 +91,14 @@ test "on a small lot, no design is larger than the one that's found" (seed: Int)
 test "under a real sun too, no design is larger than the one that's found" (seed: Int) {
   set_time_limit(120s)
   problem = Problem(sunlit_site(seed))
-  expect largest_design(problem, 1).sum() == sunlit_sites.largest_total(problem)
+  expect fresh_design(problem, 1).sum() == sunlit_sites.largest_total(problem)
 }
 
 // The search can miss, though it didn't on any of the first 2,400 such sites.
 test "nor is any larger under a real sun with rules" (seed: Int) {
   set_time_limit(120s)
   problem = Problem(ruled_sunlit_site(seed))
-  expect largest_design(problem, 1).sum() == sunlit_sites.largest_total(problem)
+  expect fresh_design(problem, 1).sum() == sunlit_sites.largest_total(problem)
 }
 
 // The seeds are fixed, since the search can miss. The best design is found from the caps of the
@@ -115,7 +115,7 @@ test "nor is any larger under a real sun with least heights" {
 
 test "where a search can miss a story under rules, more effort finds it" {
   problem = Problem(ruled_sunlit_site(1176))
-  expect largest_design(problem, 2).sum() == sunlit_sites.largest_total(problem)
+  expect fresh_design(problem, 2).sum() == sunlit_sites.largest_total(problem)
 }
 
 // The costs subtract one total from the other, and a short run is the likeliest to end lower.

@@ -92,13 +92,13 @@ pub fn Study.new(site: Site, effort: Effort) -> Study {
   }
 
   // Both the design and the costs get the effort that was asked for.
-  claim before search.largest_design(_, given) { given == effort }
+  claim before search.fresh_design(_, given) { given == effort }
   claim before with_costs(_, _, _, given) { given == effort }
 
   problem = Problem(site)
   windows = site.windows.size
   groups = list_groups(windows, site.rules.size)
-  found = with_costs(problem, groups, search.largest_design(problem, effort), effort)
+  found = with_costs(problem, groups, search.fresh_design(problem, effort), effort)
   design =
     verify(site, found.stories) else panic("the search returned a design that breaks the rules")
   proof no_floor_is_wasted(site, problem, found.stories)

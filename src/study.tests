@@ -33,7 +33,7 @@ fn answer(positions: [Size]) -> (List<Stories>, Map<Text, Cost>) {
   study = Study(site, 1)
   var costs = Map<Text, Cost>()
   for index, cost in study.window_costs {
-    if cost.alone > 0 { costs[site.windows[index].name] = cost }
+    if cost.loss_if_alone > 0 { costs[site.windows[index].name] = cost }
   }
 
   (study.design.stories, costs)
