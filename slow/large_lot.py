@@ -1,11 +1,14 @@
 #!/usr/bin/env python3
 """Times the built program, $PROGRAM, on the README's lot of 1,600 cells among 300 windows. It takes
 two minutes, so the gate doesn't run it: PROGRAM=tmp/main slow/large_lot.py"""
-import json
-import os
 import random
-import subprocess
+import sys
 import time
+from pathlib import Path
+
+sys.dont_write_bytecode = True
+sys.path.insert(0, str(Path(__file__).resolve().parent.parent / "test"))
+import program
 
 # For each seed, the area in m² that a search of over five minutes found.
 KNOWN_AREAS = {3: 163_953, 1: 165_222}
@@ -35,17 +38,16 @@ def make_site(cells, bays, floors, seed):
     }
 
 
-def run(site, timeout=None):
+def timed_area(site, timeout=None):
     """Returns the area, and the seconds that it took."""
     start = time.monotonic()
-    command = [os.environ["PROGRAM"], "-"]
-    report = subprocess.check_output(command, input=json.dumps(site), text=True, timeout=timeout)
-    return int(report.split()[4].replace(",", "")), time.monotonic() - start
+    report = program.report_for(site, timeout)
+    return int(report.area.split()[4].replace(",", "")), time.monotonic() - start
 
 
 # The lot of 400 cells measures the machine. Where it takes 3 seconds, the large one may take 90.
-_, small_seconds = run(make_site(20, 8, 4, 3))
+_, small_seconds = timed_area(make_site(20, 8, 4, 3))
 for seed, known in KNOWN_AREAS.items():
-    area, seconds = run(make_site(40, 20, 5, seed), timeout=30 * small_seconds)
+    area, seconds = timed_area(make_site(40, 20, 5, seed), timeout=30 * small_seconds)
     print(f"seed {seed}: {area:,} m² in {seconds:.0f} s, where 400 cells took {small_seconds:.1f} s")
     assert area >= 0.995 * known, area

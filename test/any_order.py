@@ -1,10 +1,11 @@
 #!/usr/bin/env python3
 """Draws streets, and expects the same heights and costs however each is typed in: with its lists in
 any order, and with or without windows that have no sun."""
-import json
-import os
 import random
-import subprocess
+import sys
+
+sys.dont_write_bytecode = True
+import program
 
 SITES = 60
 DATES = ["2027-02-01", "2027-03-20", "2027-12-21"]
@@ -66,12 +67,10 @@ def with_sunless_windows(rng, site):
 
 def answer(site):
     """The area, the heights, and the words of each row of costs."""
-    report = subprocess.check_output([os.environ["PROGRAM"], "-"], input=json.dumps(site), text=True)
-    area, heights, *tables = report.split("\n\n")
-    for line in tables[0].splitlines():
-        assert "sunless" not in line or line.endswith("has no sun now"), line
-    rows = [row for table in tables if "cost" in table for row in table.splitlines()[2:]]
-    return area, heights, sorted(row.split() for row in rows)
+    report = program.report_for(site)
+    for name, *words in report.sunshine:
+        assert "sunless" not in name or " ".join(words).endswith("has no sun now"), (name, words)
+    return report.area, report.heights, sorted(report.window_costs + report.rule_costs)
 
 
 changed = {"order": [], "sunless": []}

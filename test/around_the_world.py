@@ -117,13 +117,13 @@ for seed in range(SITES):
     print("seed", seed)
     rng = random.Random(seed)
     site = make_site(rng)
-    stories, _ = retrace.check(site)
+    stories = retrace.check(site).stories
     restricted += stories < sum(map(sum, site["lot"]["max_stories"]))
     ruled = with_rules(rng, site)
-    cut_by_rules += retrace.check(ruled)[0] < stories
+    cut_by_rules += retrace.check(ruled).stories < stories
     refused += check_least_heights(rng, ruled)
-    _, warnings = retrace.check(with_rules(rng, {**site, "sample_minutes": 90}))
-    warned += warnings > 0
+    sparse = with_rules(rng, {**site, "sample_minutes": 90})
+    warned += len(retrace.check(sparse).warnings) > 0
 
 # A site that's built to its limits shows little.
 assert restricted >= SITES // 2, restricted

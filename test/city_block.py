@@ -41,7 +41,7 @@ site = {
     "buildings": BUILDINGS,
     "windows": windows,
 }
-stories, _ = retrace.check(site)
+stories = retrace.check(site).stories
 
 # This is the most that any search has found. Keeping each window's cheapest rays gives about 4,000.
 assert stories >= 4318, stories
@@ -50,14 +50,14 @@ rules = [
     {"name": "winter", "dates": ["2027-12-21"], "required_samples": 12},
     {"name": "midday", "hours": {"from": "10:00", "to": "14:00"}, "required_samples": 12},
 ]
-stories, _ = retrace.check({**site, "rules": rules})
+stories = retrace.check({**site, "rules": rules}).stories
 
 # This is the most that a search eight times as long has found.
 assert stories >= 3487, stories
 
 # A podium of one story, with a street wall of four along the south side.
 min_stories = [[1] * CELLS] * (CELLS - 1) + [[4] * CELLS]
-stories, _ = retrace.check({**site, "lot": {**site["lot"], "min_stories": min_stories}})
+stories = retrace.check({**site, "lot": {**site["lot"], "min_stories": min_stories}}).stories
 
 # This too is the most that a search eight times as long has found.
 assert stories >= 4166, stories

@@ -1,13 +1,11 @@
 """Runs the built program, $PROGRAM, on a site. Then it traces the printed heights again, in
 floating point and by other formulas, and compares the sunshine and the warnings."""
-import json
-import os
-import subprocess
 from math import acos, asin, cos, radians, sin, tau
+
+import program
 
 DECLINATIONS = {"2027-03-20": -0.13922, "2027-12-21": -23.43344}
 ALL_DAY = {"from": "00:00", "to": "24:00"}
-WARNING = "Warning: traced minute by minute, these windows keep less than three quarters of their due"
 
 
 def minute_of(time):
@@ -103,8 +101,7 @@ def is_feasible(site):
 
 
 def check_refused(site):
-    command = [os.environ["PROGRAM"], "-"]
-    run = subprocess.run(command, input=json.dumps(site), capture_output=True, text=True)
+    run = program.run(site)
     assert (run.returncode, run.stdout, run.stderr.count("\n")) == (1, "", 1), run
     assert run.stderr.startswith('sunlot: "min_stories" alone would leave the window'), run
 
@@ -128,24 +125,17 @@ def warnings_for(site, heights):
 
 
 def check(site):
-    """Returns the number of stories that were printed, and the number of warnings."""
-    report = subprocess.check_output([os.environ["PROGRAM"], "-"], input=json.dumps(site).encode())
-    area, grid, sunshine, *rest = (section.splitlines() for section in report.decode().split("\n\n"))
-
-    lot, rules = site["lot"], site.get("rules", [])
-    heights = [[0 if label == "." else int(label) for label in line.split()] for line in grid[1:]]
-    stories = sum(map(sum, heights))
-    assert list(map(len, heights)) == list(map(len, lot["max_stories"])), grid
-    assert f"found: {stories * lot['cell_size']**2:,} {site.get('unit', 'm')}" in area[0], area
+    """Returns the report."""
+    report = program.report_for(site)
+    lot, rules, heights = site["lot"], site.get("rules", []), report.heights
+    assert list(map(len, heights)) == list(map(len, lot["max_stories"])), heights
+    area = report.stories * lot["cell_size"] ** 2
+    assert f"found: {area:,} {site.get('unit', 'm')}" in report.area, report.area
     for line, least in zip(heights, lot.get("min_stories", [])):
-        assert all(count >= lowest for count, lowest in zip(line, least)), grid
+        assert all(count >= lowest for count, lowest in zip(line, least)), heights
 
     warnings = list(warnings_for(site, heights))
-    if warnings:
-        section = rest.pop(1 if rules else 0)
-        assert section[0] == WARNING, warnings
-        assert [row.split() for row in section[2:-1]] == warnings, (section, warnings)
-    assert len(rest) == (3 if rules else 1), rest
+    assert report.warnings == warnings, (report.warnings, warnings)
 
     new_building = list(blocks_of(lot, heights))
     traced = []
@@ -165,12 +155,12 @@ def check(site):
                 names = [rule["name"], window["name"]]
                 expected.append((names, window, rule["required_samples"], *counted))
 
-    rows = sunshine[2:] + (rest[0][2:] if rules else [])
+    rows = report.sunshine + report.rule_sunshine
     assert len(rows) == len(expected), rows
     kept = []
     for row, (names, window, required, before, after) in zip(rows, expected):
         counts = ["-" if required is None else str(required), str(len(before)), str(len(after))]
-        assert row.split()[: len(names) + 3] == names + counts, row
+        assert row[: len(names) + 3] == names + counts, row
         if required is not None:
             spare = len(after) - min(len(before), required)
             assert spare >= 0, row
@@ -184,4 +174,4 @@ def check(site):
             for window, after, spare in kept
         ), block
 
-    return stories, len(warnings)
+    return report
