@@ -1,6 +1,7 @@
 """Runs the built program, $PROGRAM, on a site. Then it traces the printed heights again, in
 floating point and by other formulas, and compares the sunshine and the warnings."""
 from math import acos, asin, cos, radians, sin, tau
+from typing import NamedTuple, Optional
 
 import program
 
@@ -86,92 +87,112 @@ def counts_for(rule, sun):
     return is_in_hours and sun["date"] in rule.get("dates", DECLINATIONS)
 
 
+class Count(NamedTuple):
+    """A window's plain count or its part in a rule, with the sun that counts toward it today."""
+
+    window: dict
+    rule: Optional[str]  # It's None for the plain count.
+    required: Optional[int]  # It's None for a plain count that wasn't given.
+    before: list
+
+    @property
+    def owed(self):
+        return min(self.required or 0, len(self.before))
+
+    def after(self, new_building):
+        return sunny(self.window, self.before, new_building)
+
+
+def counts_of(site):
+    """They go by window, with its plain count before its rules."""
+    suns = list(sun_directions(site))
+    for window in site["windows"]:
+        before = sunny(window, suns, site["buildings"])
+        plain_count = window.get("required_samples", site.get("required_samples"))
+        yield Count(window, None, plain_count, before)
+        for rule in site.get("rules", []):
+            if covers(rule, window):
+                counted = [sun for sun in before if counts_for(rule, sun)]
+                yield Count(window, rule["name"], rule["required_samples"], counted)
+
+
 def is_feasible(site):
     """Whether the least heights leave every window the sun that it's owed."""
     lowest = list(blocks_of(site["lot"], site["lot"]["min_stories"]))
-    for window in site["windows"]:
-        before = sunny(window, sun_directions(site), site["buildings"])
-        after = sunny(window, before, lowest)
-        plain_count = window.get("required_samples", site.get("required_samples", 0))
-        for rule in [{"required_samples": plain_count}, *site.get("rules", [])]:
-            had, left = (sum(counts_for(rule, sun) for sun in suns) for suns in (before, after))
-            if covers(rule, window) and left < min(had, rule["required_samples"]):
-                return False
-    return True
+    return all(len(count.after(lowest)) >= count.owed for count in counts_of(site))
+
+
+def warnings_for(site, heights):
+    """The words of a row for each count that's left under three quarters of its minutes."""
+    rows = list(rows_of(site["lot"], heights))
+    for window, rule, required, before in counts_of({**site, "sample_minutes": 1}):
+        due, left = min((required or 0) * site["sample_minutes"], len(before)), 0
+        for sun in before:
+            if left >= 0.75 * due:
+                break
+            near = (row for around, row in rows if is_stopped(window, sun, around))
+            left += all(sunny(window, [sun], row) for row in near)
+        if left < 0.75 * due:
+            yield [window["name"], rule or "-", str(due), str(left)]
+
+
+def check_heights(lot, heights):
+    assert list(map(len, heights)) == list(map(len, lot["max_stories"])), heights
+    for line, limits in zip(heights, lot["max_stories"]):
+        assert all(stories <= limit for stories, limit in zip(line, limits)), heights
+    for line, least in zip(heights, lot.get("min_stories", [])):
+        assert all(stories >= lowest for stories, lowest in zip(line, least)), heights
+
+
+def check_area(site, report):
+    area = report.stories * site["lot"]["cell_size"] ** 2
+    assert f"found: {area:,} {site.get('unit', 'm')}" in report.area, report.area
+
+
+def check_warnings(site, report):
+    expected = list(warnings_for(site, report.heights))
+    assert report.warnings == expected, (report.warnings, expected)
+
+
+def check_sunshine(site, report, traced):
+    """Each count is kept, and has its row. The rows go by rule, after the plain counts."""
+    rules = [None] + [rule["name"] for rule in site.get("rules", [])]
+    by_rule = [(count, after) for rule in rules for count, after in traced if count.rule == rule]
+    rows = report.sunshine + report.rule_sunshine
+    assert len(rows) == len(by_rule), rows
+    for row, (count, after) in zip(rows, by_rule):
+        names = [name for name in (count.rule, count.window["name"]) if name is not None]
+        required = "-" if count.required is None else str(count.required)
+        expected = names + [required, str(len(count.before)), str(len(after))]
+        assert row[: len(expected)] == expected, (row, expected)
+        assert len(after) >= count.owed, row
+
+
+def check_no_floor_is_wasted(lot, new_building, traced):
+    """Each cell is at its limit, or one more story would take sun that a window is owed."""
+    for block in new_building:
+        taller = {**block, "height": block["height"] + lot["story_height"]}
+        assert block["unused_stories"] == 0 or any(
+            sum(not is_stopped(count.window, sun, taller) for sun in after) < count.owed
+            for count, after in traced
+        ), block
+
+
+def check(site):
+    """Returns the site's report, once it has passed every check."""
+    report, lot = program.report_for(site), site["lot"]
+    check_heights(lot, report.heights)
+    check_area(site, report)
+    check_warnings(site, report)
+
+    new_building = list(blocks_of(lot, report.heights))
+    traced = [(count, count.after(new_building)) for count in counts_of(site)]
+    check_sunshine(site, report, traced)
+    check_no_floor_is_wasted(lot, new_building, traced)
+    return report
 
 
 def check_refused(site):
     run = program.run(site)
     assert (run.returncode, run.stdout, run.stderr.count("\n")) == (1, "", 1), run
     assert run.stderr.startswith('sunlot: "min_stories" alone would leave the window'), run
-
-
-def warnings_for(site, heights):
-    """The words of a row for each count that's left under three quarters of its minutes."""
-    minutes = list(sun_directions({**site, "sample_minutes": 1}))
-    rows = list(rows_of(site["lot"], heights))
-    for window in site["windows"]:
-        before = sunny(window, minutes, site["buildings"])
-        plain_count = window.get("required_samples", site.get("required_samples", 0))
-        for rule in [{"name": "-", "required_samples": plain_count}, *site.get("rules", [])]:
-            counted = [sun for sun in before if covers(rule, window) and counts_for(rule, sun)]
-            due, left = min(rule["required_samples"] * site["sample_minutes"], len(counted)), 0
-            while counted and left < 0.75 * due:
-                sun = counted.pop()
-                near = (row for around, row in rows if is_stopped(window, sun, around))
-                left += all(sunny(window, [sun], row) for row in near)
-            if left < 0.75 * due:
-                yield [window["name"], rule["name"], str(due), str(left)]
-
-
-def check(site):
-    """Returns the report."""
-    report = program.report_for(site)
-    lot, rules, heights = site["lot"], site.get("rules", []), report.heights
-    assert list(map(len, heights)) == list(map(len, lot["max_stories"])), heights
-    area = report.stories * lot["cell_size"] ** 2
-    assert f"found: {area:,} {site.get('unit', 'm')}" in report.area, report.area
-    for line, least in zip(heights, lot.get("min_stories", [])):
-        assert all(count >= lowest for count, lowest in zip(line, least)), heights
-
-    warnings = list(warnings_for(site, heights))
-    assert report.warnings == warnings, (report.warnings, warnings)
-
-    new_building = list(blocks_of(lot, heights))
-    traced = []
-    for window in site["windows"]:
-        before = sunny(window, sun_directions(site), site["buildings"])
-        traced.append((window, before, sunny(window, before, new_building)))
-
-    # Each is a row's names, its window, its required count, and its suns before and after.
-    expected = []
-    for window, before, after in traced:
-        required = window.get("required_samples", site.get("required_samples"))
-        expected.append(([window["name"]], window, required, before, after))
-    for rule in rules:
-        for window, *suns in traced:
-            if covers(rule, window):
-                counted = ([sun for sun in each if counts_for(rule, sun)] for each in suns)
-                names = [rule["name"], window["name"]]
-                expected.append((names, window, rule["required_samples"], *counted))
-
-    rows = report.sunshine + report.rule_sunshine
-    assert len(rows) == len(expected), rows
-    kept = []
-    for row, (names, window, required, before, after) in zip(rows, expected):
-        counts = ["-" if required is None else str(required), str(len(before)), str(len(after))]
-        assert row[: len(names) + 3] == names + counts, row
-        if required is not None:
-            spare = len(after) - min(len(before), required)
-            assert spare >= 0, row
-            kept.append((window, after, spare))
-
-    for block in new_building:
-        taller = {**block, "height": block["height"] + lot["story_height"]}
-        assert block["unused_stories"] >= 0, block
-        assert block["unused_stories"] == 0 or any(
-            sum(is_stopped(window, sun, taller) for sun in after) > spare
-            for window, after, spare in kept
-        ), block
-
-    return report
