@@ -1,4 +1,7 @@
 // Small sites for tests. Unless it's drawn, a cell is 10 wide and a story is 10 high.
+//
+// They have no `minutes`, so no window is due any, and none can ever be warned of. A test of the
+// warnings has to give them some.
 import random { Rng }
 import time { Date, TimeOfDay }
 import ./geometry { Block, Direction, Footprint, Point, Span }

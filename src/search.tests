@@ -113,9 +113,9 @@ test "nor is any larger under a real sun with least heights" {
     == sunlit_sites.largest_total_from(Problem(ruled_sunlit_site(seed)), site.lot.min_stories)
 }
 
-test "where a search can miss a story under rules, more effort finds it" {
+test "a site that an earlier search missed by a story is solved, with or without more effort" {
   problem = Problem(ruled_sunlit_site(1176))
-  expect fresh_design(problem, 2).sum() == sunlit_sites.largest_total(problem)
+  expect fresh_design(problem, each(1, 2)).sum() == sunlit_sites.largest_total(problem)
 }
 
 // The costs subtract one total from the other, and a short run is the likeliest to end lower.

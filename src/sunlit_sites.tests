@@ -41,7 +41,7 @@ pub fn sunlit_site(seed: Int) -> Site {
     dates: sky.dates,
     sample_minutes: sky.sample_minutes,
     samples,
-    minutes: [],
+    minutes: [],  // With none, no window here can ever be warned of.
   }
 }
 

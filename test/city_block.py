@@ -41,6 +41,10 @@ site = {
     "buildings": BUILDINGS,
     "windows": windows,
 }
+
+# The three floors below are the largest designs that are known, and a good search needn't find them.
+# Few seeds reach them all, and `fixed_seed` in src/search.stet was picked because it does. So a
+# change to the search may fall under one by luck alone, and be no worse on other sites.
 stories = retrace.check(site).stories
 
 # This is the most that any search has found. Keeping each window's cheapest rays gives about 4,000.
