@@ -1,63 +1,107 @@
 # sunlot
 
-Shapes a roomy building on a lot while each neighboring window keeps a required amount of direct
-sun, and shows which windows and rules cost the most floor area. It traces a ray from each window to
-the sun at each time sample, and searches for the rays to keep open.
+sunlot is a command for a planner who needs to know, before a neighborhood hearing, how much could be
+built on a lot without darkening the homes nearby. You describe the lot, the buildings and windows
+around it, and how much direct sun each window must keep. It prints the heights of the roomiest
+building that it can find, each window's sunshine before and after, and which windows cost the most
+floor area.
 
-    stet build
-    tmp/main examples/elm-street.json
+## A first site
+This is [examples/two-windows.json](examples/two-windows.json). Its lot is a grid of cells, five of
+which may have up to 6 stories, and a row of houses stands to the north. The sun is *sampled* every
+15 minutes on one December day, and each window must keep 12 sunny samples, which is three hours.
 
-That prints:
-
-```text
-Largest floor area found: 6,550 m², of the 8,400 m² that the height limits allow
-
-Allowed heights, in stories of 3 m on cells of 5 m
- 4  10   5   5   4   5   5   6
-10   7   7   6   6   7   7   8
-10   8   8   8   8   9   9   9
-10   9  10  10  10  10   .   .
- 2   6   6   6   6   6   .   .
-
-Sunshine, in samples of 15 minutes
-Window         Required  Before  After  2027-03-20  2027-12-21
-2 Elm kitchen        28      52     33    26 of 32     7 of 20
-4 Elm parlor         28      51     28    28 of 32     0 of 19  loses a whole day's sun
-4 Elm bedroom        28      55     28    28 of 32     0 of 23  loses a whole day's sun
-6 Elm parlor         28      47     28    26 of 32     2 of 15
-Nursery              16      27     16     7 of 17     9 of 10
-Oak Court 1A         28       6      6      4 of 4      2 of 2  already below, loses none
-
-Windows that cost the most floor area, as estimated by searching again
-Window         Gained if it's waived  Lost if it's the only one
-4 Elm parlor                  350 m²                   1,400 m²
-6 Elm parlor                  350 m²                   1,100 m²
-Nursery                       100 m²                     100 m²
-4 Elm bedroom                   0 m²                     575 m²
-2 Elm kitchen                   0 m²                     425 m²
+```json
+{
+  "latitude": 40.7,
+  "dates": ["2027-12-21"],
+  "hours": { "from": "09:00", "to": "15:00" },
+  "sample_minutes": 15,
+  "required_samples": 12,
+  "lot": { "cell_size": 10, "story_height": 3, "max_stories": [[6, 6, 6], [6, 6, 0]] },
+  "buildings": [{ "name": "Elm row", "x": [0, 30], "y": [32, 42], "height": 9 }],
+  "windows": [
+    { "name": "Kitchen", "x": 9, "y": 32, "z": 1.5, "facing": 180 },
+    { "name": "Parlor", "x": 22, "y": 32, "z": 4.5, "facing": 180 }
+  ]
+}
 ```
 
-"Gained if it's waived" is the area that could be added without that one window's requirement.
-Windows that need the same gap each show little there, so "Lost if it's the only one" gives what each
-would take from the height limits by itself. Neither column adds up to a total.
+Build the program and run it from the project's top folder:
+
+    stet build
+    tmp/main examples/two-windows.json
+
+It prints:
+
+```text
+Largest floor area found: 2,000 m², of the 3,000 m² that the height limits allow
+
+Allowed heights, in stories of 3 m on cells of 10 m
+2  6  3
+3  6  .
+
+Sunshine, in samples of 15 minutes
+Window   Required  Before  After
+Kitchen        12      24     12
+Parlor         12      24     13
+
+Windows that cost the most floor area, as estimated by searching again
+Window   Gained if it's waived  Lost if it's the only one
+Kitchen                 700 m²                     700 m²
+Parlor                  300 m²                     300 m²
+```
+
+Give `-` in place of the file to read the site from standard input, and add `--effort 10` to search
+ten times as long. The exit code is 1 for a mistake in the site, 2 for a wrong option or a file that
+can't be read, and 3 if the report can't be written.
+
+## Reading the report
+**The heights** are laid out like the lot's grid. The program traces a ray from each window to the
+sun at each sample, and searches for the rays to keep open that leave the most floor area.
+
+**The sunshine** is each window's number of sunny samples. "Before" counts them with only the
+existing buildings, and "After" with the new one too. A window that's already below its required
+count loses none. If the site has several dates, each also gets a column, in which "7 of 20" means 7
+after and 20 before.
+
+**The costs** are given in two ways. "Gained if it's waived" is the area that could be added without
+that one window's requirement. Windows that need the same gap each show little there, so "Lost if
+it's the only one" gives what each would take from the height limits by itself. Neither column adds
+up to a total.
+
+**A warning** comes before the costs if a window keeps its samples but loses much of the sun between
+them. The program still exits with 0. The warning looks like this, where "-" stands for a count that
+isn't under a [rule](#rules):
+
+```text
+Warning: traced minute by minute, these windows keep less than three quarters of their due
+Window   Rule      Minutes due  Minutes left
+Parlor   December          120            52
+Kitchen  -                 240           151
+Kitchen  December          120            56
+Shorten the samples and raise the counts to match, or use larger cells.
+```
+
+To find these, the heights are traced again as if `sample_minutes` were 1. For each count of each
+window, *minutes due* is the count times `sample_minutes`, or the minutes that count toward it with
+only the existing buildings, if that's less. *Minutes left* is how many count toward it under the
+printed heights. A count is listed if that's less than three quarters of the minutes due.
 
 The same site always gives the same report. The heights and costs are the same in any order of
 windows, rules, dates and buildings, and with or without a window that has no sun. The tables, and
 their ties, follow the site's order.
 
-`--effort 10` searches ten times as long, and `-` reads the site from standard input. The exit code
-is 1 for a mistake in the site, 2 for a wrong option or a file that can't be read, and 3 if the
-report can't be written.
-
 ## The site file
-It's JSON, like [the example](examples/elm-street.json). Draw the site as a plan, with the lot's
-bottom left corner at x = 0, y = 0. x runs to the right, y toward the top, and z up from the ground.
+A site is a JSON file. [Elm Street](examples/elm-street.json) is a fuller example, and
+[this is its report](examples/elm-street.txt). Draw the site as a plan, with the lot's bottom left
+corner at x = 0, y = 0. x runs to the right, y toward the top, and z up from the ground.
 
 | Field | Meaning |
 |-|-|
 | `latitude` | Degrees north, or negative for south. |
 | `dates` | The test dates. |
-| `required_samples` | The sunny samples that each window must keep, **over all the dates together**. This is the *plain count*. It can be left out if every window has its own, or is covered by a rule. |
+| `required_samples` | The sunny samples that each window must keep, **over all the dates together**. This is the *plain count*. It can be left out, but a window is then refused unless it has its own or is covered by a rule. |
 | `lot` | `cell_size`, the side of a square cell; `story_height`; and `max_stories`, each cell's limit, in rows from the top. A cell of 0 stays empty, and prints as a dot. It may also have `min_stories`, each cell's least height. See [Least heights](#least-heights). |
 | `windows` | Each has a `name`, and a point `x`, `y`, `z`. It may have its own `required_samples`, and a `facing`, in degrees clockwise from the top of the plan. With no facing, as for a skylight, sun from any side counts. |
 | `rules` | Optional. Further counts for certain dates, hours or windows. See [Rules](#rules). |
@@ -83,7 +127,7 @@ For a street wall or a podium, give the lot `min_stories`. It's a grid like `max
 cell's least height in whole stories. The default is 0 for every cell. A least height that equals
 the limit fixes that cell's height.
 
-The example leaves its bottom left corner at 2 stories. [This site](examples/elm-street-wall.json)
+Elm Street leaves its bottom left corner at 2 stories. [This site](examples/elm-street-wall.json)
 is the same, but asks for 3 along the bottom row. Other cells may then come out lower or higher.
 Here, the one above that corner drops from 10 stories to 4, and the total falls by 125 m²:
 
@@ -110,31 +154,16 @@ plain count or a rule owes it, no building can have both, and the site is refuse
 the first such window, and the rule unless it's the plain count that's short.
 
 ## Rules
-In the example, two windows lose all their December sun and still comply, since March makes up their
+On Elm Street, two windows lose all their December sun and still comply, since March makes up their
 count. A rule stops that. [This site](examples/elm-street-december.json) is the same but for one line,
 which keeps two hours in December:
 
     "rules": [{ "name": "December", "dates": ["2027-12-21"], "required_samples": 8 }],
 
+The area falls from 6,550 to 5,075 m², and [the report](examples/elm-street-december.txt) gains these
+two tables:
+
 ```text
-Largest floor area found: 5,075 m², of the 8,400 m² that the height limits allow
-
-Allowed heights, in stories of 3 m on cells of 5 m
-10  10  10   2   2   2   2   2
-10  10  10   3   2   2   3   3
-10  10  10   3   3  10   3   4
-10  10   5   3   3  10   .   .
- 2   6   4   4   4   6   .   .
-
-Sunshine, in samples of 15 minutes
-Window         Required  Before  After  2027-03-20  2027-12-21
-2 Elm kitchen        28      52     30    22 of 32     8 of 20
-4 Elm parlor         28      51     29    21 of 32     8 of 19
-4 Elm bedroom        28      55     34    22 of 32    12 of 23
-6 Elm parlor         28      47     30    22 of 32     8 of 15
-Nursery              16      27     16     7 of 17     9 of 10
-Oak Court 1A         28       6      6      4 of 4      2 of 2  already below, loses none
-
 Sunshine under each rule
 Rule      Window         Required  Before  After
 December  2 Elm kitchen         8      20      8
@@ -143,14 +172,6 @@ December  4 Elm bedroom         8      23     12
 December  6 Elm parlor          8      15      8
 December  Nursery               8      10      9
 December  Oak Court 1A          8       2      2  already below, loses none
-
-Windows that cost the most floor area, as estimated by searching again
-Window         Gained if it's waived  Lost if it's the only one
-6 Elm parlor                1,025 m²                   2,025 m²
-4 Elm parlor                  675 m²                   2,275 m²
-Nursery                       100 m²                     100 m²
-2 Elm kitchen                  25 m²                     425 m²
-4 Elm bedroom                   0 m²                   1,050 m²
 
 Rules that cost the most floor area, as estimated by searching again
 Rule      Gained if it's waived  Lost if it's the only one
@@ -181,40 +202,29 @@ sample with the sun up, unless all its dates are in a polar night.
 A window's costs are for its plain count and its part in every rule, together. Waiving a rule keeps
 the other rules and the plain counts, and "the only one" drops them all.
 
-## How sure the answer is
-**Sun is only protected at the sampled moments.** The new building may shade a window between two
-samples that it keeps, and small cells let it do so far more. In the December example, 4 Elm parlor's
-8 samples come to 124 minutes of sun. With the lot redrawn on cells of 1 m, they come to 33.
+## Limits of the answer
+- **Sun is only protected at the sampled moments.** The new building may shade a window between two
+  samples that it keeps, and small cells let it do so far more. A window that's due two hours may be
+  left 90 minutes with no warning.
+- **Counts are in samples,** so if you shorten `sample_minutes`, raise every count to match.
+- **Any direct sun counts in full,** even if it only grazes the wall. A window that has no sun gets no
+  protection, and may be built against.
+- **A larger design may exist, and the costs are estimates,** on a lot of any size. A waiver may gain
+  more or less than is shown, and a window alone may take less. On
+  [a strip of ten cells](examples/strip.json), waiving window C is said to gain 16 m², where
+  `--effort 20` finds 304 m². Use `--effort` for a figure that matters.
+- **A large lot takes time.** On four cores, 1,600 cells with 300 windows, two dates and samples of 10
+  minutes take about a minute. Rules add to that, and much shorter samples add far more.
 
-So the heights are chosen by the samples, and then traced again as if `sample_minutes` were 1. For
-each count of each window, plain or under a rule, *minutes due* is the count times `sample_minutes`,
-or the minutes that count toward it with only the existing buildings, if that's less. *Minutes left*
-is how many count toward it under the printed heights. Where that's less than three quarters of the
-minutes due, the report says so after its last sunshine table, and still exits with 0. On those cells
-of 1 m, it says:
-
-```text
-Warning: traced minute by minute, these windows keep less than three quarters of their due
-Window         Rule      Minutes due  Minutes left
-4 Elm parlor   -                 420           287
-4 Elm parlor   December          120            33
-4 Elm bedroom  December          120            52
-6 Elm parlor   -                 420           312
-6 Elm parlor   December          120            54
-Shorten the samples and raise the counts to match, or use larger cells.
-```
-
-A "-" stands for the plain count. **A smaller shortfall gets no warning,** so a window that's due two
-hours may be left 90 minutes with nothing said.
-
+## What is proved, and what is only tested
 Below, a window is *owed* its plain count and, under each rule that covers it, that rule's count of
 that rule's samples. If it's already below a count, it's owed all the sun that counts toward it.
 
-**Checked on every run:** every cell is between its least height and its limit, and every window
-keeps the sun that it's owed. The search isn't proved to do that, so its design has to pass a final
-check before anything is printed. If it didn't, the program would stop with a panic.
+**Two things are checked on every run:** every cell is between its least height and its limit, and
+every window keeps the sun that it's owed. The search isn't proved to do that, so its design has to
+pass a final check before anything is printed. If it didn't, the program would stop with a panic.
 
-**Proved,** for the rounded lengths and sun directions that the program works with:
+**These are proved,** for the rounded lengths and sun directions that the program works with:
 - The final check accepts every design that meets those two conditions, and no other.
 - The new building is whole stories on each cell, standing on the ground.
 - The cells tile the lot, with no gap or overlap. Each has the same row and column in the file's
@@ -246,7 +256,7 @@ check before anything is printed. If it didn't, the program would stop with a pa
 
 These proofs are about runs that finish. They don't show that every valid site gets a report.
 
-**Only tested:**
+**These are only tested:**
 - Reading the file's values, including which way a `facing` in degrees points.
 - The other refusals, what each message names, and that a valid site is accepted.
 - The sun's position, and the times that are sampled.
@@ -255,27 +265,11 @@ These proofs are about runs that finish. They don't show that every valid site g
   costs keep the least heights.
 - That neither the order of a list nor adding a window with no sun changes a height or a cost.
 - That the search finishes and passes the final check.
-- That the area and the costs equal those from trying every design, on drawn lots of up to six
-  cells. Some are low, with neighbors on every side, and some are tall, under a real sun. Both kinds
-  are tried with rules too. With least heights, so are the area on both kinds and the costs on low
-  ones.
+- That the area and the costs equal those from trying every design, on drawn lots of up to six cells.
 - That `--effort` finds a larger design on one site, and a better cost on another.
 
 Scripts also trace the printed heights again by other formulas, by the sample and by the minute, for
-one lot of 400 cells and for 60 small ones at many latitudes and bearings, each without rules, with
-some, and with least heights.
+one large lot and for many small ones around the world.
 
-**Not guaranteed, on a lot of any size:** a larger design may exist, and the costs are estimates
-from shorter searches. A waiver may gain more or less than is shown, and a window alone may take
-less. Of 1,000 small, tall lots, all got their largest design, and so did all of 2,400 with two
-rules added. The costs were exact on 200 without rules, and of 200 with them, 2 had a cost that was
-off by up to two stories. A miss can be far larger. On
-[a strip of ten cells](examples/strip.json), waiving window C is said to gain 16 m², which is 18
-stories short of the true 304 m² that `--effort 20` finds. On one lot of 400 cells, a full search
-raised the top seven waivers' gains by up to 16%. Use `--effort` for a figure that matters.
-
-On four cores, with two dates and samples of 10 minutes, 400 cells with 96 windows take about 3
-seconds, and 1,600 cells with 300 windows take about a minute. The time grows faster than the number
-of samples: with samples of 1 minute, the 400 cells take about a minute and a half. Rules add to the
-time: two that covered every window made such lots take about twice as long. To time the large lot,
-run `PROGRAM=tmp/main slow/large_lot.py`.
+To run the proofs and the tests, use `stet prove --thorough` and `stet test --thorough --scripts`. To
+time the lot of 1,600 cells, run `PROGRAM=tmp/main slow/large_lot.py`.

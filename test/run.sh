@@ -4,6 +4,9 @@ set -e
 
 examples="$(dirname "$0")/../examples"
 
+"$PROGRAM" "$examples/two-windows.json" > first
+diff "$examples/two-windows.txt" first
+
 "$PROGRAM" "$examples/elm-street.json" > report
 diff "$examples/elm-street.txt" report
 
