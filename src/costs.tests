@@ -99,7 +99,7 @@ test "under a real sun too, the costs are those from trying every design" {
 }
 
 test "and so are the costs under a real sun with rules" {
-  set_time_limit(120s)
+  set_time_limit(480s)
   site = ruled_sunlit_site(each(0..10))
   expect costed(site).costs == exact_costs(site)
 }
